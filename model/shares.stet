@@ -9,6 +9,8 @@ pub data Visit { center: Size, units: Size }
 // What became of one settlement's demand for one service. Centers that got nothing are left out.
 pub data Spending { visits: List<Visit>, unserved: Size }
 
+pub spec fn Spending.total(self) -> Int { @visits.sum(visit => visit.units) + @unserved }
+
 type Whole = Decimal(0)
 
 // Pulls become whole weights, of which the largest is this. It's far above any demand, so rounding
@@ -18,7 +20,7 @@ const full_weight = 1 << 40
 // Each choice gets its exact share rounded down, and the units that are left go to those that lost
 // the most by that, or to the earlier of two that lost the same.
 pub fn divide(demand: Size, choices: [Choice]) -> Spending {
-  claim result.visits.sum(visit => visit.units) + result.unserved == demand
+  claim result.total() == demand
   claim result.unserved == if choices.is_empty() { demand } else { 0 }
   claim every visit in result.visits { choices.any(choice => choice.center == visit.center) }
 
