@@ -9,7 +9,8 @@ pub data Visit { center: Size, units: Size }
 // What became of one settlement's demand for one service. Centers that got nothing are left out.
 pub data Spending { visits: List<Visit>, unserved: Size }
 
-pub spec fn Spending.total(self) -> Int { @visits.sum(visit => visit.units) + @unserved }
+pub spec fn Spending.served(self) -> Int { @visits.sum(visit => visit.units) }
+pub spec fn Spending.total(self) -> Int { @served() + @unserved }
 
 type Whole = Decimal(0)
 

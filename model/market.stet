@@ -1,0 +1,211 @@
+// One service across the whole map: where it's open, how it traded, and when it opens and closes.
+
+import ./competition { Competition, Conditions }
+import ./inputs { Service }
+import ./shares { Spending, Visit }
+import ./travel { Travel }
+
+pub data Opening { center: Size, expected_trade: Size }
+
+// What changed in one round.
+pub data Turnover { closed: List<Size>, opened: List<Opening> }
+
+// Every list has an item for each settlement, and describes the latest round.
+pub type Market {
+  pub readonly service: Service,
+  pub readonly demand: List<Size>,
+  pub readonly spending: List<Spending>,
+  pub readonly is_open: List<Bool>,
+  pub readonly trade: List<Size>,
+
+  // The rounds in a row, up to the latest, in which the shop there fell short.
+  pub readonly short_rounds: List<Size>,
+}
+  claim @spending.size == @demand.size and @is_open.size == @demand.size
+  claim @trade.size == @demand.size and @short_rounds.size == @demand.size
+  // Each unit of a settlement's demand goes to one center, or is recorded as unserved.
+  claim every origin, spending in @spending { spending.total() == @demand[origin] }
+  // A center's trade is the units that went to it.
+  claim every center, trade in @trade { trade == units_spent_at(@spending, center) }
+  // So the totals agree too.
+  claim @trade.sum() + @spending.sum(each => each.unserved) == @demand.sum()
+
+pub spec fn units_spent_at(spending: [Spending], center: Int) -> Int {
+  spending.sum(each => units_to(each.visits, center))
+}
+
+spec fn units_to(visits: [Visit], center: Int) -> Int {
+  visits.sum(visit => if visit.center == center { visit.units } else { 0 })
+}
+
+// A market with no shops yet.
+pub fn Market.new(take service: Service, take demand: List<Size>) -> Market {
+  claim identical(result.service, old service) and result.demand == old demand
+  claim every is_open in result.is_open { not is_open }
+  claim every rounds in result.short_rounds { rounds == 0 }
+
+  count = demand.size
+  spending = demand.map(units => Spending { visits: [], unserved: units })
+  Market {
+    service,
+    demand,
+    spending,
+    is_open: List.filled(count, false),
+    trade: List.filled(count, Size(0)),
+    short_rounds: List.filled(count, Size(0)),
+  }
+}
+
+// Closes shops, opens others, and then sends every customer out. `largest_first` lists all the
+// centers, and sets the order in which they decide.
+pub fn Market.play_round(
+  edit self,
+  travel: Travel,
+  attraction: [F64],
+  largest_first: [Size],
+) -> Turnover {
+  claim identical(@service, old @service) and @demand == old @demand
+
+  // A shop opens only when its expected trade meets the threshold.
+  claim every center, is_open in @is_open {
+    if is_open and not (old @is_open)[center] {
+      any opening in result.opened { opening.center == center }
+    }
+  }
+
+  claim every opening in result.opened { opening.expected_trade >= @service.threshold }
+
+  // A shop closes only after falling short for the stated number of rounds in a row.
+  claim every center, is_open in @is_open {
+    if (old @is_open)[center] and not is_open { (old @short_rounds)[center] >= @service.patience }
+  }
+
+  claim every center, rounds in @short_rounds {
+    rounds
+      == if @is_open[center] and @trade[center] < @service.threshold {
+        (old @short_rounds)[center] + 1
+      } else {
+        0
+      }
+  }
+
+  // Customers only visit open shops that they can reach, and only go unserved if there are none.
+  claim every origin, spending in @spending {
+    Conditions { travel, range: @service.range, demand: @demand, attraction }.is_well_spent(
+      origin, spending, @is_open,
+    )
+  }
+
+  conditions = Conditions { travel, range: @service.range, demand: @demand, attraction }
+  var rivals = Competition.new(conditions, @is_open)
+  closed = close_shops(edit rivals, @service, @short_rounds, largest_first)
+  opened = open_shops(edit rivals, @service, @is_open, largest_first)
+
+  spending = spending_of(rivals)
+  trade = trade_from(spending)
+  is_open = copy rivals.is_open
+  short_rounds = List.filled_by(trade.size, center => {
+    is_short = is_open[center] and trade[center] < @service.threshold
+    if is_short { Size(@short_rounds[center] + 1) } else { Size(0) }
+  })
+
+  @spending = spending
+  @trade = trade
+  @is_open = is_open
+  @short_rounds = short_rounds
+  Turnover { closed, opened }
+}
+
+// The smallest centers give up first, and each shop that closes may save a rival. If they all
+// closed together, two shops that had trade enough for one would leave none.
+fn close_shops(
+  edit rivals: Competition,
+  service: Service,
+  short_rounds: [Size],
+  largest_first: [Size],
+) -> List<Size> {
+  require short_rounds.size == rivals.is_open.size
+
+  claim identical(rivals.conditions, old rivals.conditions)
+  claim rivals.is_open.size == old rivals.is_open.size
+  claim every center, was_open in old rivals.is_open {
+    rivals.is_open[center] == was_open or (was_open and short_rounds[center] >= service.patience)
+  }
+
+  var closed = List<Size>()
+  for center in reverse largest_first {
+    invariant rivals.is_open.size == old rivals.is_open.size
+    invariant every other, was_open in old rivals.is_open {
+      rivals.is_open[other] == was_open or (was_open and short_rounds[other] >= service.patience)
+    }
+
+    if not rivals.is_open[center] or short_rounds[center] < service.patience { continue }
+    rivals.close(center)
+    if rivals.try_open(center, service.threshold) is none { closed.push(center) }
+  }
+
+  closed
+}
+
+// Each center decides in turn, knowing of those that opened before it. A shop that has just closed
+// waits for the next round.
+fn open_shops(
+  edit rivals: Competition,
+  service: Service,
+  was_open: [Bool],
+  largest_first: [Size],
+) -> List<Opening> {
+  claim identical(rivals.conditions, old rivals.conditions)
+  claim rivals.is_open.size == old rivals.is_open.size
+  claim every opening in result { opening.expected_trade >= service.threshold }
+  claim every center, is_open in rivals.is_open {
+    is_open == (old rivals.is_open)[center]
+      or (is_open and any opening in result { opening.center == center })
+  }
+
+  var opened = List<Opening>()
+  for center in largest_first {
+    if was_open[center] { continue }
+    if rivals.try_open(center, service.threshold) is some(expected_trade) {
+      opened.push(Opening { center, expected_trade })
+    }
+  }
+
+  opened
+}
+
+fn spending_of(rivals: Competition) -> List<Spending> {
+  claim result.size == rivals.is_open.size
+  claim every origin, spending in result {
+    spending.total() == rivals.conditions.demand[origin]
+      and rivals.conditions.is_well_spent(origin, spending, rivals.is_open)
+  }
+
+  List.filled_by(rivals.is_open.size, origin => rivals.spending(origin))
+}
+
+fn trade_from(spending: [Spending]) -> List<Size> {
+  claim result.size == spending.size
+  claim result.sum() + spending.sum(each => each.unserved) == spending.sum(each => each.total())
+  claim every center, trade in result { trade == units_spent_at(spending, center) }
+
+  var trade = List.filled(spending.size, Size(0))
+  for origin, each in spending {
+    invariant trade.size == spending.size
+    invariant trade.sum() == spending[..origin].sum(done => done.served())
+    invariant every center, units in trade { units == units_spent_at(spending[..origin], center) }
+
+    for at, visit in each.visits {
+      invariant trade.size == spending.size
+      invariant trade.sum()
+        == spending[..origin].sum(done => done.served()) + each.visits[..at].sum(done => done.units)
+      invariant every center, units in trade {
+        units == units_spent_at(spending[..origin], center) + units_to(each.visits[..at], center)
+      }
+
+      trade[visit.center] += visit.units
+    }
+  }
+
+  trade
+}
