@@ -9,6 +9,24 @@ pub type Exponent = F64 where 0.0 <= it <= 10.0
 
 pub type Percent = Int where 1 <= it <= 100
 
+pub data Settlement {
+  name: Text,
+
+  // The people who live there without any trade. It starts at this size, and is never smaller.
+  size: PositiveAmount,
+
+  // The units that it wants of each service in each round, apart from those named below.
+  demand: Amount,
+  demand_by_service: Map<Text, Amount> = Map(),
+}
+
+pub fn Settlement.demand_for(self, service: Str) -> Amount {
+  @demand_by_service.get(service) else @demand
+}
+
+// A road costs the same in both directions, in any unit that you like.
+pub data Road { from: Text, to: Text, cost: Amount }
+
 pub data Service {
   name: Text,
 
@@ -38,4 +56,26 @@ pub data Rules {
   // The sizes at which a village becomes a town, and a town a city.
   town_size: Size = 1_000,
   city_size: Size = 5_000,
+}
+
+// Why an input was refused.
+pub type Problem =
+  | duplicate_settlement(Text)
+  | duplicate_service(Text)
+  | unknown_settlement(Text)
+  | unknown_service(Text)
+  | city_smaller_than_town
+  | too_much_demand
+
+Problem is Shown {
+  fn text(self) -> Text {
+    match self {
+      :duplicate_settlement(name) => "there are two settlements named {name}"
+      :duplicate_service(name) => "there are two services named {name}"
+      :unknown_settlement(name) => "there's no settlement named {name}"
+      :unknown_service(name) => "there's no service named {name}"
+      :city_smaller_than_town => "city_size is less than town_size"
+      :too_much_demand => "this much demand could take a center's trade or size past 2^56"
+    }
+  }
 }
