@@ -7,6 +7,7 @@ import ./model/growth
 import ./model/inputs
 import ./model/land { Land }
 import ./model/market { Market, Turnover }
+import ./model/report
 
 pub type Percent = inputs.Percent
 
@@ -19,6 +20,13 @@ pub type Rules = inputs.Rules
 pub type Problem = inputs.Problem
 pub type Amount = inputs.Amount
 pub type PositiveAmount = inputs.PositiveAmount
+
+pub type Report = report.Report
+pub type Town = report.Town
+pub type Tier = growth.Tier
+pub type Shop = report.Shop
+pub type Custom = report.Custom
+pub type Shortage = report.Shortage
 
 // A service opened or closed in a settlement.
 pub data Event { round: Size, settlement: Text, service: Text, change: Change }
@@ -75,8 +83,7 @@ pub fn Region.play_round(edit self) -> ignorable List<Event> {
   @round += 1
 
   attraction = @sizes.map(size => growth.attraction(size, @land.rules))
-  var largest_first = List.filled_by(@sizes.size, center => Size(center))
-  largest_first.sort_by_int(center => -@sizes[center])
+  largest_first = @largest_first()
 
   var events = List<Event>()
   for edit market in @markets {
@@ -99,6 +106,18 @@ pub fn Region.run(edit self, max_rounds: Size) -> ignorable List<Event> {
   }
 
   events
+}
+
+// The sizes, ranks and catchment areas of the latest round.
+pub fn Region.report(self) -> Report {
+  towns = report.describe_towns(@land, @sizes, @markets, @largest_first())
+  Report { round: @round, is_settled: @is_settled, towns }
+}
+
+fn Region.largest_first(self) -> List<Size> {
+  var centers = List.filled_by(@sizes.size, center => Size(center))
+  centers.sort_by_int(center => -@sizes[center])
+  centers
 }
 
 fn Region.next_sizes(self) -> List<Size> {
