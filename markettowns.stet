@@ -3,6 +3,7 @@
 
 pub module
 
+import ./model/comparison
 import ./model/growth
 import ./model/inputs
 import ./model/land { Land }
@@ -27,6 +28,8 @@ pub type Tier = growth.Tier
 pub type Shop = report.Shop
 pub type Custom = report.Custom
 pub type Shortage = report.Shortage
+pub type Comparison = comparison.Comparison
+pub type Shift = comparison.Shift
 
 // A service opened or closed in a settlement.
 pub data Event { round: Size, settlement: Text, service: Text, change: Change }
@@ -112,6 +115,24 @@ pub fn Region.run(edit self, max_rounds: Size) -> ignorable List<Event> {
 pub fn Region.report(self) -> Report {
   towns = report.describe_towns(@land, @sizes, @markets, @largest_first())
   Report { round: @round, is_settled: @is_settled, towns }
+}
+
+// Builds a road, which customers use from the next round on.
+pub fn Region.add_road(edit self, road: Road) fails Problem {
+  claim if fails { identical(self, old self) }
+
+  @land.add_road(road)
+  @is_settled = false
+}
+
+// Shows how a road would shift the balance, without building it. Two copies of the region each
+// `run` from here, one with the road, so what would have happened anyway isn't put down to it.
+pub fn Region.try_road(self, road: Road, max_rounds: Size) -> Comparison fails Problem {
+  var with_road = copy self, without_road = copy self
+  with_road.add_road(road)
+  with_road.run(max_rounds)
+  without_road.run(max_rounds)
+  comparison.compare(without_road.report(), with_road.report())
 }
 
 fn Region.largest_first(self) -> List<Size> {

@@ -86,3 +86,51 @@ test "a market town is the larger place that gets the most visits, and not the l
   expect ash.market_town == "Elm"
   expect region.report().towns.map(town => town.shops[..].first()?.catchment.size) == [2, 2, none]
 }
+
+// Ash and Oak each have just enough trade for a smith, while no road joins them.
+fn two_banks() -> Region {
+  settlements = [
+    Settlement { name: "Ash", size: 900, demand: 100 },
+    Settlement { name: "Oak", size: 100, demand: 100 },
+    Settlement { name: "Yew", size: 50, demand: 10 },
+  ]
+  services = [Service { name: "smith", threshold: 100 }, Service { name: "mint", threshold: 200 }]
+  Region.new(settlements, [], services, Rules { people_per_100_trade: 25 })
+}
+
+const bridge = Road { from: "Oak", to: "Ash", cost: 1 }
+
+test "a bridge draws trade to the larger bank" {
+  var region = two_banks()
+  region.run(100)
+  effect = region.try_road(bridge, 100)
+  expect "{effect}".lines()[2..] == [
+    "Name  Size         Rank  Tier             Services  Catchment",
+    "Ash   925 -> 1000  1     village -> town  +mint     +Oak",
+    "Oak   125 -> 100   2     village          -smith",
+  ]
+  expect effect.without_road == region.report()
+  expect effect.without_road.unserved() == 220 and effect.with_road.unserved() == 20
+}
+
+test "building a road does what trying it showed" {
+  var region = two_banks()
+  region.run(each(0, 2, 100))
+  effect = region.try_road(bridge, 100)
+  region.add_road(bridge)
+  expect not region.is_settled
+  region.run(100)
+  expect region.report() == effect.with_road
+}
+
+test "growth that would have come anyway isn't put down to a road" {
+  effect = valley().try_road(Road { from: "Ash", to: "Oak", cost: 4 }, each(0, 3, 100))
+  expect effect.shifts.is_empty() and "{effect}".ends_with("No settlement shifts.")
+}
+
+test "a road to nowhere is refused" {
+  var region = valley()
+  road = Road { from: "Ash", to: "Yew", cost: 1 }
+  expect region.try_road(road, 9) fails :unknown_settlement("Yew")
+  expect region.add_road(road) fails :unknown_settlement("Yew")
+}

@@ -8,7 +8,12 @@ import ./travel { Link, Travel }
 pub type Land {
   pub readonly settlements: List<Settlement>,
   pub readonly rules: Rules,
-  pub readonly travel: Travel,
+  numbers: Map<Text, Size>,
+  links: List<Link>,
+  range: Int?,
+
+  // This is by far the largest part, so copies of a Land share it.
+  pub readonly travel: Frozen<Travel>,
 }
 
 pub fn Land.new(settlements: [Settlement], roads: [Road], services: [Service], rules: Rules) -> Land
@@ -24,8 +29,20 @@ pub fn Land.new(settlements: [Settlement], roads: [Road], services: [Service], r
 
   links = roads.map(road => link_for(road, numbers))
   range = longest_range(services)
-  travel = Travel.new(settlements.size, links, range, cost => growth.ease(cost, rules))
-  Land { settlements, rules, travel }
+  travel = find_trips(settlements.size, links, range, rules)
+  Land { settlements, rules, numbers, links, range, travel }
+}
+
+pub fn Land.add_road(edit self, road: Road) fails Problem {
+  claim identical(@settlements, old @settlements) and identical(@rules, old @rules)
+  claim if fails { identical(self, old self) }
+
+  @links.push(link_for(road, @numbers))
+  @travel = find_trips(@settlements.size, @links, @range, @rules)
+}
+
+fn find_trips(count: Size, links: [Link], range: Int?, rules: Rules) -> Frozen<Travel> {
+  Frozen.of(Travel.new(count, links, range, cost => growth.ease(cost, rules)))
 }
 
 fn number_settlements(settlements: [Settlement]) -> Map<Text, Size> fails Problem {

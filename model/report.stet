@@ -81,7 +81,8 @@ Report is Shown {
   }
 }
 
-fn Report.progress(self) -> Text {
+// Such as "14 rounds (settled)".
+pub fn Report.progress(self) -> Text {
   "{@round.with_noun("round", "rounds")} ({if @is_settled { "settled" } else { "still changing" }})"
 }
 
