@@ -1,0 +1,225 @@
+// Compares the package with a slow, plain version of its rules on small maps, round by round. The
+// plain version keeps no index, and calls none of the package's code.
+
+import markettowns { Region, Report, Road, Rules, Service, Settlement }
+
+const count = 5
+const no_way = 1_000_000
+
+type Place = Int where 0 <= it < 5
+type Cost = Int where 0 <= it <= 6
+type Few = Int where 1 <= it <= 3
+type People = Int where 1 <= it <= 60
+type Units = Int where 0 <= it <= 60
+type Threshold = Int where 0 <= it <= 120
+
+data Way { from: Place, to: Place, cost: Cost }
+data Trade { threshold: Threshold, range: Cost?, patience: Few, demand: [Units; 5] }
+
+data World {
+  sizes: [People; 5],
+  ways: [Way; 4],
+  trades: [Trade; 2],
+  size_exponent: Few,
+  local_cost: Few,
+}
+
+fn road_for(way: Way) -> Road { Road { from: "{way.from}", to: "{way.to}", cost: way.cost } }
+
+fn World.region(self) -> Region {
+  settlements = List.filled_by(count, at => {
+    var settlement = Settlement { name: "{at}", size: @sizes[at], demand: @trades[0].demand[at] }
+    settlement.demand_by_service["1"] = @trades[1].demand[at]
+    settlement
+  })
+
+  services = List.filled_by(2, at => {
+    trade = @trades[at]
+    range = trade.range.map(cost => Size(cost))
+    Service { name: "{at}", threshold: trade.threshold, range, patience: trade.patience }
+  })
+
+  rules = Rules {
+    size_exponent: F64(@size_exponent),
+    local_trip_cost: @local_cost,
+    people_per_100_trade: 150,
+    growth_percent: 60,
+  }
+
+  Region.new(settlements, @ways.map(way => road_for(way)), services, rules)
+}
+
+data Site { is_open: Bool = false, trade: Int = 0, short_rounds: Int = 0 }
+data Plain { world: World, ways: List<Way>, sizes: List<Int>, sites: List<List<Site>> }
+
+fn Plain.new(world: World) -> Plain {
+  sites = List.filled(2, List.filled(count, Site {}))
+  Plain { world, ways: copy world.ways[..], sizes: world.sizes.map(size => Int(size)), sites }
+}
+
+fn Plain.costs_from(self, origin: Int) -> List<Int> {
+  var costs = List.filled_by(count, at => if at == origin { 0 } else { no_way })
+  for _ in 0..count {
+    for way in @ways {
+      costs[way.to] = min(costs[way.to], costs[way.from] + way.cost)
+      costs[way.from] = min(costs[way.from], costs[way.to] + way.cost)
+    }
+  }
+
+  costs
+}
+
+// The units that a settlement spends at each center.
+fn Plain.visits(self, service: Int, origin: Int) -> List<Int> {
+  trade = @world.trades[service]
+  costs = @costs_from(origin)
+  pulls = List.filled_by(count, center => {
+    is_near =
+      costs[center] < no_way and costs[center] <= (trade.range.map(cost => Int(cost)) else no_way)
+    if not @sites[service][center].is_open or not is_near { return 0.0 }
+    F64(@sizes[center]).pow(F64(@world.size_exponent))
+      * F64(@world.local_cost + costs[center]).pow(-2.0)
+  })
+
+  strongest = pulls.max() else 0.0
+  if strongest == 0.0 { return List.filled(count, 0) }
+
+  // Pulls count to one part in 2^40.
+  weights =
+    pulls.map(pull => (pull / strongest * F64(1 << 40)).round().to_int() else panic("it's finite"))
+  demand = Int(trade.demand[origin])
+  var units = List.filled(count, 0)
+  for _ in 0..demand {
+    // Each unit goes to the center that's furthest below its exact share.
+    centers = List.filled_by(count, center => center)
+    neediest =
+      centers.sorted_by(center => units[center] * weights.sum() - demand * weights[center])[0]
+    units[neediest] += 1
+  }
+
+  units
+}
+
+fn Plain.trade_at(self, service: Int, center: Int) -> Int {
+  List.filled_by(count, origin => @visits(service, origin)[center]).sum()
+}
+
+fn Plain.play_round(edit self) -> List<Text> {
+  for center in 0..count {
+    trade = @sites[0][center].trade + @sites[1][center].trade
+    gap = @world.sizes[center] + trade * 150 / 100 - @sizes[center]
+    @sizes[center] += gap.sign() * ((gap.abs() * 60 + 99) / 100)
+  }
+
+  order = List.filled_by(count, center => center).sorted_by(center => -@sizes[center])
+  var events = List<Text>()
+  for service, terms in copy @world.trades {
+    before = copy @sites[service]
+    for center in reverse order {
+      if before[center].short_rounds >= terms.patience
+          and @trade_at(service, center) < terms.threshold {
+        @sites[service][center].is_open = false
+        events.push("{center}'s {service} closes")
+      }
+    }
+
+    for center in order.filter(center => not before[center].is_open) {
+      @sites[service][center].is_open = true
+      expected = @trade_at(service, center)
+      @sites[service][center].is_open = expected >= terms.threshold
+      if expected >= terms.threshold {
+        events.push("{center}'s {service} opens, expecting {expected}")
+      }
+    }
+
+    for center in 0..count {
+      trade = @trade_at(service, center)
+      edit site = @sites[service][center]
+      site.trade = trade
+      site.short_rounds = if site.is_open and trade < terms.threshold {
+        site.short_rounds + 1
+      } else {
+        0
+      }
+    }
+  }
+
+  events
+}
+
+fn Plain.expect_to_match(self, report: Report) {
+  for at in 0..count {
+    town = report.town("{at}") else panic("every settlement is reported")
+    expect town.size == @sizes[at] and town.rank == 1 + @sizes.count(size => size > @sizes[at])
+
+    for service, terms in @world.trades {
+      unserved =
+        town.unserved.filter(each => each.service == "{service}").sum(each => Int(each.units))
+      expect unserved == terms.demand[at] - @visits(service, at).sum()
+
+      site = @sites[service][at]
+      expect town.services().has("{service}") == site.is_open
+      shop = town.shop("{service}") else continue
+      expect shop.trade == site.trade and shop.short_rounds == site.short_rounds
+
+      customers = List.filled_by(count, origin => ("{origin}", @visits(service, origin)[at]))
+      expect shop.catchment.map(each => (each.from, Int(each.units)))
+        == customers.filter(each => each.1 > 0)
+    }
+  }
+}
+
+test "every round matches the plain version, before and after a new road" (world: World, way: Way) {
+  set_time_limit(120s)
+  var region = world.region(), plain = Plain.new(world)
+  for round in 1..=10 {
+    if round == 5 {
+      region.add_road(road_for(way))
+      plain.ways.push(way)
+    }
+
+    expect region.play_round().map(event => "{event}")
+      == plain.play_round().map(text => "round {round}: {text}")
+    plain.expect_to_match(region.report())
+  }
+}
+
+test "a settled region stays as it is, and every shop in it meets its threshold" (world: World) {
+  var region = world.region()
+  region.run(60)
+  if not region.is_settled { return }
+
+  towns = region.report().towns
+  for _ in 0..5 {
+    expect region.play_round().is_empty() and region.report().towns == towns
+  }
+
+  for service, terms in world.trades {
+    expect towns.all(town => if town.shop("{service}") is some(shop) {
+      shop.trade >= terms.threshold
+    } else {
+      true
+    })
+  }
+}
+
+test "market towns are larger, and catchments list those who look to them" (world: World) {
+  var region = world.region()
+  region.run(8)
+  towns = region.report().towns
+  for town in towns {
+    followers = towns.filter(other => other.market_town == town.name)
+    expect town.catchment == followers.map(other => other.name).sorted()
+    expect followers.all(other => other.size < town.size)
+
+    units_at = towns.filter(other => other.size > town.size).map(other => {
+      customs =
+        other.shops.flat_map(shop => shop.catchment).filter(custom => custom.from == town.name)
+      (other.name, customs.sum(custom => Int(custom.units)))
+    })
+
+    most = units_at.map(each => each.1).max() else 0
+    expect town.market_town
+      == units_at.first_where(each => each.1 == most and most > 0).map(each => each.0)
+  }
+}
