@@ -105,9 +105,9 @@ test "a bridge draws trade to the larger bank" {
   region.run(100)
   effect = region.try_road(bridge, 100)
   expect "{effect}".lines()[2..] == [
-    "Name  Size         Rank  Tier             Services  Catchment",
-    "Ash   925 -> 1000  1     village -> town  +mint     +Oak",
-    "Oak   125 -> 100   2     village          -smith",
+    "Name  Size         Rank  Tier             Unserved  Services  Catchment",
+    "Ash   925 -> 1000  1     village -> town  100 -> 0  +mint     +Oak",
+    "Oak   125 -> 100   2     village          100 -> 0  -smith",
   ]
   expect effect.without_road == region.report()
   expect effect.without_road.unserved() == 220 and effect.with_road.unserved() == 20

@@ -72,7 +72,9 @@ Comparison is Shown {
       """
     if @shifts.is_empty() { return "{heading}\nNo settlement shifts." }
 
-    var rows: List<List<Text>> = [["Name", "Size", "Rank", "Tier", "Services", "Catchment"]]
+    var rows: List<List<Text>> = [
+      ["Name", "Size", "Rank", "Tier", "Unserved", "Services", "Catchment"],
+    ]
     for shift in @shifts {
       before = shift.without_road
       after = shift.with_road
@@ -81,6 +83,7 @@ Comparison is Shown {
         from_to("{before.size}", "{after.size}"),
         from_to("{before.rank}", "{after.rank}"),
         from_to(before.tier.name, after.tier.name),
+        from_to("{before.unserved_units()}", "{after.unserved_units()}"),
         gains_and_losses(shift.services_gained(), shift.services_lost()),
         gains_and_losses(shift.catchment_gained(), shift.catchment_lost()),
       ])
