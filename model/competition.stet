@@ -95,6 +95,14 @@ pub fn Competition.expected_trade(self, center: Size) -> Size {
   trade
 }
 
+// A quick upper bound on `expected_trade`.
+pub fn Competition.most_trade(self, center: Size) -> Int {
+  @conditions.trips_to(center).sum(trip => {
+    pull = @conditions.choice(center, trip).pull
+    shares.most_units(@conditions.demand[trip.origin], @choices[trip.origin], pull)
+  })
+}
+
 // Opens a shop if its expected trade meets the threshold, and then returns that trade.
 pub fn Competition.try_open(edit self, center: Size, threshold: Size) -> Size? {
   claim (result is not none) == ((old self).expected_trade(center) >= threshold)

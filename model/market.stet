@@ -165,7 +165,8 @@ fn open_shops(
 
   var opened = List<Opening>()
   for center in largest_first {
-    if was_open[center] { continue }
+    // Most centers have no chance in most rounds, and the bound finds that out far sooner.
+    if was_open[center] or rivals.most_trade(center) < service.threshold { continue }
     if rivals.try_open(center, service.threshold) is some(expected_trade) {
       opened.push(Opening { center, expected_trade })
     }

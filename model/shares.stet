@@ -16,7 +16,7 @@ type Whole = Decimal(0)
 
 // Pulls become whole weights, of which the largest is this. It's far above any demand, so rounding
 // a weight changes a share by a small fraction of a unit.
-const full_weight = 1 << 40
+const full_weight = 1 << 48
 
 // Each choice gets its exact share rounded down, and the units that are left go to those that lost
 // the most by that, or to the earlier of two that lost the same.
@@ -52,4 +52,25 @@ fn split(demand: Size, choices: [Choice]) -> List<Whole> {
   })
 
   Whole.units(demand).split_by_weights(weights) else panic("the strongest choice has a weight")
+}
+
+// The most units that `divide` could give a newcomer with this pull. It's nearly always exactly
+// what it would give, and is far quicker to find, since nothing is sorted or allocated.
+pub fn most_units(demand: Size, rivals: [Choice], pull: F64) -> Int {
+  var total_pull = pull
+  for rival in rivals { total_pull += rival.pull }
+  units_per_pull = F64(demand) / total_pull
+
+  // Twice as far as the rounding of weights can move two exact shares apart.
+  margin = 2.0 * F64(demand) * F64(rivals.size + 2) / F64(full_weight)
+  exact = pull * units_per_pull
+  rounded_up = (exact + margin).floor() + 1.0
+
+  // To round the newcomer up, `divide` has to round up every rival that needs less of a lift.
+  lift = rounded_up - exact - margin
+  var needed = rounded_up
+  for rival in rivals { needed += (rival.pull * units_per_pull + lift).floor() }
+
+  most = if needed > F64(demand) { rounded_up - 1.0 } else { rounded_up }
+  most.to_int() else panic("every pull is positive and finite")
 }

@@ -42,3 +42,39 @@ test "a share is within a unit of exact, and follows pull" (demand: u32, strengt
     }
   }
 }
+
+// The units that a newcomer gets if it wins every tie, and if it loses every tie.
+fn newcomer_units(demand: Size, rivals: [F64], pull: F64) -> [Int; 2] {
+  [units(demand, [pull] + rivals)[0], units(demand, rivals + [pull])[rivals.size]]
+}
+
+test "the quick bound is never too low" (demand: u32, strengths: List<u8>, strength: u8) {
+  scale = each(1.0, 1.0 / 3.0, 1e-150)
+  rivals = strengths.map(each_one => (F64(each_one) + 1.0) * scale)
+  pull = (F64(strength) + 1.0) * scale
+  most = most_units(demand, choices_with(rivals), pull)
+  expect newcomer_units(demand, rivals, pull).all(share => share <= most <= share + 2)
+}
+
+test "the quick bound allows for every small tie" {
+  for demand in 0..25 {
+    for code in 0..216 {
+      pulls = [code % 6, code / 6 % 6, code / 36].map(digit => F64(digit + 1) / 7.0)
+      most = most_units(demand, choices_with(pulls[1..]), pulls[0])
+      expect newcomer_units(demand, pulls[1..], pulls[0]).all(share => share <= most)
+    }
+  }
+}
+
+test "the quick bound is exact away from ties" {
+  expect most_units(10, choices_with([2.0, 4.0]), 1.0) == 1
+  expect most_units(10, choices_with([1.0, 2.0]), 4.0) == 6
+  expect most_units(10, choices_with([1e200]), 1e-200) == 0
+}
+
+test "the quick bound stays close with thousands of rivals and the largest demand" {
+  demand = each(302_455_508, 0xffff_ffff)
+  rivals = List.filled_by(4_334, at => [144.0, 72.0, 50.0, 102.0, 31.0][at % 5])
+  most = most_units(demand, choices_with(rivals), 50.0)
+  expect newcomer_units(demand, rivals, 50.0).all(share => share <= most <= share + 1)
+}

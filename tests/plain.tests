@@ -84,9 +84,9 @@ fn Plain.visits(self, service: Int, origin: Int) -> List<Int> {
   strongest = pulls.max() else 0.0
   if strongest == 0.0 { return List.filled(count, 0) }
 
-  // Pulls count to one part in 2^40.
+  // Pulls count to one part in 2^48.
   weights =
-    pulls.map(pull => (pull / strongest * F64(1 << 40)).round().to_int() else panic("it's finite"))
+    pulls.map(pull => (pull / strongest * F64(1 << 48)).round().to_int() else panic("it's finite"))
   demand = Int(trade.demand[origin])
   var units = List.filled(count, 0)
   for _ in 0..demand {
