@@ -1,6 +1,7 @@
 // Compares the package with a slow, plain version of its rules on small maps, round by round. The
 // plain version keeps no index, and calls none of the package's code.
 
+import arrays
 import markettowns { Region, Report, Road, Rules, Service, Settlement }
 
 const count = 5
@@ -221,5 +222,29 @@ test "market towns are larger, and catchments list those who look to them" (worl
     most = units_at.map(each => each.1).max() else 0
     expect town.market_town
       == units_at.first_where(each => each.1 == most and most > 0).map(each => each.0)
+  }
+}
+
+test "a map whose odd units go back and forth never settles, and says so" {
+  ways = [(0, 2, 4), (3, 1, 1), (0, 3, 4), (0, 0, 0)]
+  world = World {
+    sizes: [1, 52, 59, 51, 1],
+    ways: arrays.map(ways, ((from, to, cost)) => Way { from, to, cost }),
+    trades: [
+      Trade { threshold: 0, range: none, patience: 1, demand: [58, 38, 44, 37, 0] },
+      Trade { threshold: 0, range: none, patience: 1, demand: [9, 0, 2, 2, 0] },
+    ],
+    size_exponent: 2,
+    local_cost: 3,
+  }
+
+  var region = world.region()
+  region.run(100)
+  expect region.round == 100 and not region.is_settled
+
+  before = region.report()
+  for _ in 0..20 {
+    expect region.play_round().is_empty() and not region.is_settled
+    for at, town in region.report().towns { expect (town.size - before.towns[at].size).abs() <= 2 }
   }
 }
