@@ -109,6 +109,7 @@ test "a bridge draws trade to the larger bank" {
     "Ash   925 -> 1000  1     village -> town  100 -> 0  +mint     +Oak",
     "Oak   125 -> 100   2     village          100 -> 0  -smith",
   ]
+  expect "{effect}".lines()[1].ends_with("(settled): 20 unserved a round")
   expect effect.without_road == region.report()
   expect effect.without_road.unserved() == 220 and effect.with_road.unserved() == 20
 }

@@ -67,8 +67,8 @@ fn differ(a: Town, b: Town) -> Bool {
 Comparison is Shown {
   fn text(self) -> Text {
     heading = """
-      Without the road: {@without_road.unserved()} unserved after {@without_road.progress()}
-      With the road: {@with_road.unserved()} unserved after {@with_road.progress()}
+      Without the road, after {@without_road.progress()}: {@without_road.unserved()} unserved a round
+      With the road, after {@with_road.progress()}: {@with_road.unserved()} unserved a round
       """
     if @shifts.is_empty() { return "{heading}\nNo settlement shifts." }
 
