@@ -15,3 +15,15 @@ SPEC.md is a short brief. These are the readings that were chosen.
 5. Of two centers, one that is at least as large and as near gets at least as many visits, apart from the odd unit in a tie.
 6. A center grows only on its trade, and never shrinks below the size that it started with.
 7. Trying a road changes nothing, and the differences that it shows come from the road alone.
+
+## Other rules that a user would notice
+- Ties follow the order in which settlements were given. Of two centers of one size, the earlier decides to open first and to close last. Of two with equal pull, the earlier gets the odd unit.
+- Shares are rounded by largest remainder, so a settlement with one unit of demand always takes it to the strongest pull.
+- A shop that closes can't reopen until the next round. One that's spared keeps its count of short rounds until it has a good one.
+- A shop that needs most of the trade around it keeps out even a larger rival, since neither could expect the threshold beside the other.
+- A threshold of 0 opens the service everywhere.
+- Roads run both ways. A road may cost 0, repeat another or lead back to its start, and only the cheapest route counts.
+- Names are compared exactly, including their case.
+- Settlements of one size share a rank. A tie for market town goes to the larger center.
+- Before the first round, a report shows all demand as unserved. After `add_road`, it describes the old roads until a round is played.
+- A map is refused if its total demand, or the size that all of it would give one center, is over 2^56.

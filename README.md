@@ -1,3 +1,99 @@
 # markettowns
 
-Grows a hierarchy of villages, towns and cities, as customers favor larger centers and each service opens only where enough trade gathers.
+A Stet package that grows a hierarchy of villages, towns and cities. You supply settlements, roads, local demand and services. Customers favor larger and nearer centers, and each service opens only where enough trade gathers, so bakers end up everywhere and bookbinders are rare. You get back sizes, ranks and catchment areas, and can ask what a new road would change.
+
+## Use it
+Add it with `stet add PATH/TO/THIS/FOLDER local/markettowns`. It needs no grants.
+
+```stet
+import local/markettowns { Region, Road, Service, Settlement }
+
+fn main() {
+  settlements = [
+    Settlement { name: "Ash", size: 800, demand: 500 },
+    Settlement { name: "Elm", size: 300, demand: 300 },
+    Settlement { name: "Oak", size: 400, demand: 400 },
+  ]
+  roads = [Road { from: "Ash", to: "Elm", cost: 3 }]
+  services = [
+    Service { name: "baker", threshold: 200, range: 3 },
+    Service { name: "bookbinder", threshold: 1_000, range: 10 },
+  ]
+
+  var region = Region.new(settlements, roads, services)
+  region.run(max_rounds: 100)
+  Console.print("{region.report()}\n")
+  Console.print("{region.try_road(Road { from: "Elm", to: "Oak", cost: 2 }, max_rounds: 100)}")
+}
+```
+```text
+After 15 rounds (settled)
+Rank  Name  Tier     Size  Unserved  Services  Catchment
+   1  Ash   village   905       500  baker     Elm
+   2  Oak   village   480       400  baker
+   3  Elm   village   354       300  baker
+
+Without the road, after 15 rounds (settled): 1200 unserved a round
+With the road, after 33 rounds (settled): 0 unserved a round
+Name  Size         Rank  Tier             Unserved  Services     Catchment
+Ash   905 -> 1147  1     village -> town  500 -> 0  +bookbinder  +Oak
+Oak   480          2     village          400 -> 0
+Elm   354 -> 352   3     village          300 -> 0
+```
+
+Two longer programs come with it:
+
+    stet build demo/main.stet -o tmp/demo && tmp/demo    # twelve villages, a river and a bridge
+    stet build examples/countryside.stet -o tmp/countryside && tmp/countryside 24 1 > tmp/map.svg
+
+The second grows 24 by 24 villages from seed 1, and draws the towns and cities that emerge.
+
+| Call | What it does |
+|-|-|
+| `Region.new(settlements, roads, services, rules)` | Starts a map with no services open. `rules` is optional. It fails with a `Problem`, as for an unknown or repeated name. |
+| `play_round()` | Plays one round, and returns its openings and closings. |
+| `run(max_rounds)` | The same, until nothing more would change or the rounds run out. `is_settled` says which. |
+| `report()` | Returns a `Town` for each settlement, largest first: its size, rank, tier, shops, unserved demand, market town and catchment. |
+| `try_road(road, max_rounds)` | Runs one copy with the road and one without, and returns both reports and the `shifts` between them. |
+| `add_road(road)` | Builds the road. |
+
+A settlement's `demand` is the units that it wants of each service in each round, and `demand_by_service` overrides that by name. Sizes, demands and costs are whole numbers up to 2^32 - 1. A number outside its range is a panic, so check outside data with `Amount.of(n)` or `PositiveAmount.of(n)`.
+
+There are two kinds of catchment. A shop's lists the units that each settlement brought it. A town's lists the settlements whose *market town* it is, which is the larger place that gets the most of their visits.
+
+## A round
+1. **Centers grow or shrink** toward their starting size plus the people that their last round's trade supports.
+2. **Services close.** A shop that has fallen short for `patience` rounds in a row (3 by default) closes, unless it now expects to meet its threshold. The smallest centers decide first.
+3. **Services open** where the trade that they expect meets the threshold. The largest centers decide first, and each knows of those before it.
+4. **Customers divide their visits** among the shops that roads reach within the service's `range` (any distance by default), in whole units, in proportion to each one's pull. With no such shop, their demand is unserved.
+
+A center's pull is `size^size_exponent / (local_trip_cost + cheapest cost by road)^distance_exponent`.
+
+| Field of `Rules` | Default | Meaning |
+|-|-|-|
+| `size_exponent` | 1 | From 0 to 10. Higher values make fewer, larger centers. |
+| `distance_exponent` | 2 | From 0 to 10. Higher values keep customers near home. |
+| `local_trip_cost` | 1 | What shopping at home costs, in your roads' unit. Try half a typical road. |
+| `people_per_100_trade` | 20 | The people that 100 units of trade a round support. |
+| `growth_percent` | 25 | How much of the gap to its supported size a center closes in a round. |
+| `town_size`, `city_size` | 1,000 and 5,000 | The sizes at which those tiers begin. |
+
+The same inputs always give the same history. A few maps never settle, as when an odd unit goes back and forth between two centers.
+
+Time and memory grow with the pairs of settlements that are within range of each other, so give services a range on a large map. On one core, the countryside example takes about 2.5 s for 2,500 villages, and 17 s and 110 MB for 10,000.
+
+## What's proved
+These hold for each service, in every round that finishes:
+- Every unit of a settlement's demand goes to one center or is recorded as unserved, and a center's trade is exactly the units that went to it.
+- Customers only visit open shops that were found to be within reach, and go unserved only if there are none. Finding the cheapest trips is only tested.
+- A shop opens only when its expected trade meets the threshold. That the expected figure is what the shop would get is only tested.
+- A shop closes only after its trade was below the threshold for `patience` rounds in a row.
+
+Also, no settlement is ever smaller than it started, and a road that `add_road` refuses changes nothing.
+
+## What's only tested
+- That shops do open and close when they should, the size of each share, growth, and that a region hands each service the right demand and reports it faithfully. Generated maps are compared round by round with a plain version of the rules, in tests/plain.tests.
+- That a stronger pull never gets fewer visits, and that a settled region stays as it is.
+- Ranks, market towns and the comparison that `try_road` makes.
+
+Indexes and arithmetic that the compiler can't prove safe are checked at run time.
