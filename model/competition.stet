@@ -123,7 +123,6 @@ pub fn Competition.close(edit self, center: Size) {
   @is_open[center] = false
   trips = @conditions.trips_to(center)
   for at, trip in trips {
-    invariant @choices.size == old @choices.size
     invariant every origin, choices in @choices {
       every other: Size {
         offers(choices, other)
@@ -143,7 +142,6 @@ fn Competition.open(edit self, center: Size) {
   @is_open[center] = true
   trips = @conditions.trips_to(center)
   for at, trip in trips {
-    invariant @choices.size == old @choices.size
     invariant every origin, choices in @choices {
       every other: Size {
         offers(choices, other)

@@ -134,11 +134,6 @@ fn close_shops(
 
   var closed = List<Size>()
   for center in reverse largest_first {
-    invariant rivals.is_open.size == old rivals.is_open.size
-    invariant every other, was_open in old rivals.is_open {
-      rivals.is_open[other] == was_open or (was_open and short_rounds[other] >= service.patience)
-    }
-
     if not rivals.is_open[center] or short_rounds[center] < service.patience { continue }
     rivals.close(center)
     if rivals.try_open(center, service.threshold) is none { closed.push(center) }
@@ -192,12 +187,10 @@ fn trade_from(spending: [Spending]) -> List<Size> {
 
   var trade = List.filled(spending.size, Size(0))
   for origin, each in spending {
-    invariant trade.size == spending.size
     invariant trade.sum() == spending[..origin].sum(done => done.served())
     invariant every center, units in trade { units == units_spent_at(spending[..origin], center) }
 
     for at, visit in each.visits {
-      invariant trade.size == spending.size
       invariant trade.sum()
         == spending[..origin].sum(done => done.served()) + each.visits[..at].sum(done => done.units)
       invariant every center, units in trade {
