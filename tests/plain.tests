@@ -1,7 +1,6 @@
 // Compares the package with a slow, plain version of its rules on small maps, round by round. The
 // plain version keeps no index, and calls none of the package's code.
 
-import arrays
 import markettowns { Region, Report, Road, Rules, Service, Settlement }
 
 const count = 5
@@ -226,10 +225,14 @@ test "market towns are larger, and catchments list those who look to them" (worl
 }
 
 test "a map whose odd units go back and forth never settles, and says so" {
-  ways = [(0, 2, 4), (3, 1, 1), (0, 3, 4), (0, 0, 0)]
   world = World {
     sizes: [1, 52, 59, 51, 1],
-    ways: arrays.map(ways, ((from, to, cost)) => Way { from, to, cost }),
+    ways: [
+      Way { from: 0, to: 2, cost: 4 },
+      Way { from: 3, to: 1, cost: 1 },
+      Way { from: 0, to: 3, cost: 4 },
+      Way { from: 0, to: 0, cost: 0 },
+    ],
     trades: [
       Trade { threshold: 0, range: none, patience: 1, demand: [58, 38, 44, 37, 0] },
       Trade { threshold: 0, range: none, patience: 1, demand: [9, 0, 2, 2, 0] },
