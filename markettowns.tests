@@ -40,6 +40,34 @@ test "a settlement's demand can differ by service" {
   expect region.run(9).map(event => event.service) == ["baker"]
 }
 
+// The units that Ash spends at home, in Elm and in Oak. Each of those is four times as large as the
+// one before, and with the local cost of 1, four times as far.
+fn visits_from_ash(size_exponent: Exponent, distance_exponent: Exponent) -> List<Size> {
+  settlements = [
+    Settlement { name: "Ash", size: 4, demand: 273 },
+    Settlement { name: "Elm", size: 16, demand: 0 },
+    Settlement { name: "Oak", size: 64, demand: 0 },
+  ]
+  roads = [Road { from: "Ash", to: "Elm", cost: 3 }, Road { from: "Elm", to: "Oak", cost: 12 }]
+  services = [Service { name: "baker", threshold: 0 }]
+  var region = Region.new(settlements, roads, services, Rules { size_exponent, distance_exponent })
+  region.play_round()
+  region.report().towns.reversed().map(town => town.shops[0].trade)
+}
+
+test visits_from_ash {
+  0.0, 0.0  => [91, 91, 91]
+  1.0, 1.0  => [91, 91, 91]
+  1.0, 2.0  => [208, 52, 13]
+  1.5, 1.0  => [39, 78, 156]
+  1.0, 1.5  => [156, 78, 39]
+  0.5, 0.0  => [39, 78, 156]
+  0.0, 0.5  => [156, 78, 39]
+  2.5, 0.5  => [1, 16, 256]
+  10.0, 9.5 => [39, 78, 156]
+  9.5, 10.0 => [156, 78, 39]
+}
+
 test "an empty map settles at once" {
   var region = Region.new([], [], [Service { name: "baker", threshold: 0 }])
   expect region.run(9).is_empty() and region.is_settled and region.round == 1

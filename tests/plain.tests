@@ -1,7 +1,7 @@
 // Compares the package with a slow, plain version of its rules on small maps, round by round. The
 // plain version keeps no index, and calls none of the package's code.
 
-import markettowns { Region, Report, Road, Rules, Service, Settlement }
+import markettowns { Percent, Region, Report, Road, Rules, Service, Settlement }
 
 const count = 5
 const no_way = 1_000_000
@@ -13,6 +13,9 @@ type People = Int where 1 <= it <= 60
 type Units = Int where 0 <= it <= 60
 type Threshold = Int where 0 <= it <= 120
 
+// An exponent from 0 to 10, in steps of a quarter.
+type Quarters = Int where 0 <= it <= 40
+
 data Way { from: Place, to: Place, cost: Cost }
 data Trade { threshold: Threshold, range: Cost?, patience: Few, demand: [Units; 5] }
 
@@ -20,8 +23,11 @@ data World {
   sizes: [People; 5],
   ways: [Way; 4],
   trades: [Trade; 2],
-  size_exponent: Few,
+  size_quarters: Quarters,
+  distance_quarters: Quarters,
   local_cost: Few,
+  people_per_100_trade: u8,
+  growth_percent: Percent,
 }
 
 fn road_for(way: Way) -> Road { Road { from: "{way.from}", to: "{way.to}", cost: way.cost } }
@@ -40,10 +46,13 @@ fn World.region(self) -> Region {
   })
 
   rules = Rules {
-    size_exponent: F64(@size_exponent),
+    size_exponent: F64(@size_quarters) / 4.0,
+    distance_exponent: F64(@distance_quarters) / 4.0,
     local_trip_cost: @local_cost,
-    people_per_100_trade: 150,
-    growth_percent: 60,
+    people_per_100_trade: Int(@people_per_100_trade),
+    growth_percent: @growth_percent,
+    town_size: 40,
+    city_size: 60,
   }
 
   Region.new(settlements, @ways.map(way => road_for(way)), services, rules)
@@ -77,8 +86,8 @@ fn Plain.visits(self, service: Int, origin: Int) -> List<Int> {
     is_near =
       costs[center] < no_way and costs[center] <= (trade.range.map(cost => Int(cost)) else no_way)
     if not @sites[service][center].is_open or not is_near { return 0.0 }
-    F64(@sizes[center]).pow(F64(@world.size_exponent))
-      * F64(@world.local_cost + costs[center]).pow(-2.0)
+    F64(@sizes[center]).pow(F64(@world.size_quarters) / 4.0)
+      * F64(@world.local_cost + costs[center]).pow(-F64(@world.distance_quarters) / 4.0)
   })
 
   strongest = pulls.max() else 0.0
@@ -107,8 +116,8 @@ fn Plain.trade_at(self, service: Int, center: Int) -> Int {
 fn Plain.play_round(edit self) -> List<Text> {
   for center in 0..count {
     trade = @sites[0][center].trade + @sites[1][center].trade
-    gap = @world.sizes[center] + trade * 150 / 100 - @sizes[center]
-    @sizes[center] += gap.sign() * ((gap.abs() * 60 + 99) / 100)
+    gap = @world.sizes[center] + trade * @world.people_per_100_trade / 100 - @sizes[center]
+    @sizes[center] += gap.sign() * ((gap.abs() * @world.growth_percent + 99) / 100)
   }
 
   order = List.filled_by(count, center => center).sorted_by(center => -@sizes[center])
@@ -151,6 +160,7 @@ fn Plain.expect_to_match(self, report: Report) {
   for at in 0..count {
     town = report.town("{at}") else panic("every settlement is reported")
     expect town.size == @sizes[at] and town.rank == 1 + @sizes.count(size => size > @sizes[at])
+    expect Int(town.tier) == [40, 60].count(size => town.size >= size)
 
     for service, terms in @world.trades {
       unserved =
@@ -237,8 +247,11 @@ test "a map whose odd units go back and forth never settles, and says so" {
       Trade { threshold: 0, range: none, patience: 1, demand: [58, 38, 44, 37, 0] },
       Trade { threshold: 0, range: none, patience: 1, demand: [9, 0, 2, 2, 0] },
     ],
-    size_exponent: 2,
+    size_quarters: 8,
+    distance_quarters: 8,
     local_cost: 3,
+    people_per_100_trade: 150,
+    growth_percent: 60,
   }
 
   var region = world.region()
