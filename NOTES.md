@@ -25,5 +25,6 @@ SPEC.md is a short brief. These are the readings that were chosen.
 - Roads run both ways. A road may cost 0, repeat another or lead back to its start, and only the cheapest route counts.
 - Names are compared exactly, including their case.
 - Settlements of one size share a rank. A tie for market town goes to the larger center.
+- Shifts with the same gain in size are in the order of the report with the road. A change in a shop's trade alone isn't a shift.
 - Before the first round, a report shows all demand as unserved. After `add_road`, it describes the old roads until a round is played.
 - A map is refused if its total demand, or the size that all of it would give one center, is over 2^56.

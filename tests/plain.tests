@@ -1,7 +1,7 @@
 // Compares the package with a slow, plain version of its rules on small maps, round by round. The
 // plain version keeps no index, and calls none of the package's code.
 
-import markettowns { Percent, Region, Report, Road, Rules, Service, Settlement }
+import markettowns { Percent, Region, Report, Road, Rules, Service, Settlement, Shift, Shop, Town }
 
 const count = 5
 const no_way = 1_000_000
@@ -192,6 +192,48 @@ test "every round matches the plain version, before and after a new road" (world
       == plain.play_round().map(text => "round {round}: {text}")
     plain.expect_to_match(region.report())
   }
+}
+
+// A town, without the details of its shops' trade.
+fn outline(town: Town) -> Town {
+  shops = town.shops.map(shop => Shop { ..shop, trade: 0, short_rounds: 0, catchment: [] })
+  Town { ..town, shops }
+}
+
+test "trying a road shows both futures of the plain version, and all that differs" (
+  world: World,
+  way: Way,
+  earlier_rounds: Few,
+) {
+  set_time_limit(120s)
+  var region = world.region(), without_road = Plain.new(world)
+  for _ in 1..earlier_rounds {
+    region.play_round()
+    _ = without_road.play_round()
+  }
+
+  var with_road = copy without_road
+  with_road.ways.push(way)
+
+  // These play on even if they have settled, which should change nothing.
+  for _ in 0..6 {
+    _ = without_road.play_round()
+    _ = with_road.play_round()
+  }
+
+  effect = region.try_road(road_for(way), 6)
+  without_road.expect_to_match(effect.without_road)
+  with_road.expect_to_match(effect.with_road)
+
+  shifts = effect.with_road.towns.map(town => {
+    before = effect.without_road.town(town.name) else panic("every settlement is reported")
+    Shift { name: town.name, without_road: before, with_road: town }
+  })
+
+  expect effect.shifts
+    == shifts
+      .filter(shift => outline(shift.without_road) != outline(shift.with_road))
+      .sorted_by(shift => shift.without_road.size - shift.with_road.size)
 }
 
 test "a settled region stays as it is, and every shop in it meets its threshold" (world: World) {
