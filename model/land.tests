@@ -19,6 +19,7 @@ test "a misspelled name is refused" {
 
 test "a city can't be smaller than a town" {
   expect Land.new([], [], [], Rules { town_size: 9, city_size: 8 }) fails :city_smaller_than_town
+  expect Land.new([], [], [], Rules { town_size: 9, city_size: 9 }) succeeds
 }
 
 test "demand that could grow a center too large to count is refused" {

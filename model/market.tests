@@ -54,3 +54,18 @@ test "of two failing shops, the one that closes saves the other" {
   expect market.play(1.0, 1.1) == Turnover { closed: [0], opened: [] }
   expect market.trade == [0, 100]
 }
+
+test "a shop that's spared keeps its count, and closes later if it's still short" {
+  links = [Link { from: 0, to: 1, cost: 1 }, Link { from: 1, to: 2, cost: 1 }]
+  roads = Travel.new(3, links, none, _ => 1.0)
+  var market = Market.new(Service { name: "baker", threshold: 40, patience: 1 }, [100, 0, 0])
+  expect market.play_round(roads, [1.0, 1.0, 0.1], [0, 1, 2]).opened.size == 2
+  expect market.play_round(roads, [4.0, 1.0, 0.1], [0, 1, 2]) == quiet
+  expect market.short_rounds == [0, 1, 0]
+
+  // The second shop expects half of the trade, but then a larger rival opens.
+  expect market.play_round(roads, [1.0, 1.0, 8.0], [2, 0, 1])
+    == Turnover { closed: [], opened: [Opening { center: 2, expected_trade: 80 }] }
+  expect market.short_rounds == [1, 2, 0]
+  expect market.play_round(roads, [1.0, 1.0, 8.0], [2, 0, 1]).closed == [1, 0]
+}

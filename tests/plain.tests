@@ -255,6 +255,36 @@ test "a settled region stays as it is, and every shop in it meets its threshold"
   }
 }
 
+// The units that a settlement brought to a town's shop. It's none if there's no such shop.
+fn units_from(origin: Int, town: Town, service: Int) -> Int? {
+  shop = try town.shop("{service}")
+  shop.catchment.filter(custom => custom.from == "{origin}").sum(custom => Int(custom.units))
+}
+
+// This doesn't use the formula for pull, so it would catch a mistake that both versions share.
+test "a center that's at least as large and as near loses no visits, but for a tie" (world: World) {
+  var region = world.region()
+  region.run(each(1, 4))
+  towns = region.report().towns.sorted_by(town => town.name)
+  for origin in 0..count {
+    costs = Plain.new(world).costs_from(origin)
+    for service in 0..2 {
+      for at, town in towns {
+        for other, rival in towns {
+          units = units_from(origin, town, service) else continue
+          rival_units = units_from(origin, rival, service) else continue
+          if town.size < rival.size or costs[at] > costs[other] { continue }
+
+          is_tie = (town.size == rival.size or world.size_quarters == 0)
+            and (costs[at] == costs[other] or world.distance_quarters == 0)
+          odd_unit = if is_tie and other < at { 1 } else { 0 }
+          expect units + odd_unit >= rival_units
+        }
+      }
+    }
+  }
+}
+
 test "market towns are larger, and catchments list those who look to them" (world: World) {
   var region = world.region()
   region.run(8)
