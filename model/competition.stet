@@ -5,7 +5,7 @@ import ./shares { Choice, Spending }
 import ./travel { Travel, Trip }
 
 // What stays fixed during the round. Both lists have an item for each settlement.
-pub data Conditions { travel: read Travel, range: Int?, demand: [Size], attraction: [F64] }
+pub data Conditions { travel: read Travel, range: Size?, demand: [Size], attraction: [F64] }
 
 fn Conditions.trips_to(self, center: Size) -> [Trip] { @travel.trips_to(center, @range) }
 

@@ -1,5 +1,5 @@
 import ./shares { Visit }
-import ./travel { Link }
+import ./routes { Link }
 
 // Four settlements in a row, one step apart. A trip of n steps divides a center's pull by n + 1.
 fn row() -> Travel {
@@ -57,7 +57,7 @@ test "a new shop gets exactly the trade that it expected" (
   attractions = sizes.map(size => F64(size + 1))
   conditions = Conditions {
     travel: roads,
-    range: Int(range),
+    range: Size(range),
     demand: demands,
     attraction: attractions,
   }

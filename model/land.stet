@@ -2,24 +2,61 @@
 
 import ./growth
 import ./inputs { Problem, Road, Rules, Service, Settlement }
-import ./travel { Link, Travel }
+import ./routes { Link }
+import ./travel { Travel, covers }
 
 // A settlement's number is its position in `settlements`.
 pub type Land {
   pub readonly settlements: List<Settlement>,
   pub readonly rules: Rules,
+  pub readonly roads: ProofOnly<List<Road>>,
   numbers: Map<Text, Size>,
   links: List<Link>,
-  range: Int?,
+  range: Size?,
 
   // This is by far the largest part, so copies of a Land share it.
   pub readonly travel: Frozen<Travel>,
+}
+  claim are_numbers(@numbers, @settlements)
+  // The trips are those of the roads that the user gave, and of the user's rules.
+  claim are_links(@links, @roads, @settlements)
+  claim @travel.links == @links and @travel.range == @range
+  claim @travel.trips.size == @settlements.size
+  claim has_eases(@travel, @rules)
+
+// Each settlement's name leads to its own position, so no two have the same name.
+spec fn are_numbers(numbers: Map<Text, Size>, settlements: [Settlement]) -> Bool {
+  (every at, settlement in settlements { numbers.get(settlement.name) == some(at) })
+    and every name, number in numbers { is_named(settlements, number, name) }
+}
+
+spec fn is_named(settlements: [Settlement], number: Size, name: Str) -> Bool {
+  number < settlements.size and settlements[number].name == name
+}
+
+spec fn are_links(links: [Link], roads: [Road], settlements: [Settlement]) -> Bool {
+  links.size == roads.size and every at, link in links {
+    is_named(settlements, link.from, roads[at].from)
+      and is_named(settlements, link.to, roads[at].to)
+      and link.cost == roads[at].cost
+  }
+}
+
+spec fn has_eases(travel: Travel, rules: Rules) -> Bool {
+  every trips in travel.trips {
+    every trip in trips { identical(trip.ease, growth.ease(trip.cost, rules)) }
+  }
 }
 
 pub fn Land.new(settlements: [Settlement], roads: [Road], services: [Service], rules: Rules) -> Land
     fails Problem {
   claim if succeeds {
     identical(result.settlements, settlements) and identical(result.rules, rules)
+  }
+
+  claim if succeeds { result.roads == roads }
+  claim if succeeds {
+    every service in services { covers(result.travel.range, service.range) }
   }
 
   if rules.city_size < rules.town_size { fail :city_smaller_than_town }
@@ -30,22 +67,29 @@ pub fn Land.new(settlements: [Settlement], roads: [Road], services: [Service], r
   links = roads.map(road => link_for(road, numbers))
   range = longest_range(services)
   travel = find_trips(settlements.size, links, range, rules)
-  Land { settlements, rules, numbers, links, range, travel }
+  Land { settlements, rules, roads: proof_only(roads), numbers, links, range, travel }
 }
 
 pub fn Land.add_road(edit self, road: Road) fails Problem {
   claim identical(@settlements, old @settlements) and identical(@rules, old @rules)
-  claim if fails { identical(self, old self) }
+  claim @travel.range == old @travel.range
+  claim if fails { identical(self, old self) } else { @roads == old @roads + [road] }
+
+  // A road is refused only if it names a settlement that isn't there.
+  claim succeeds == [road.from, road.to].all(name => @settlements.any(each => each.name == name))
 
   @links.push(link_for(road, @numbers))
+  @roads = proof_only(@roads + [road])
   @travel = find_trips(@settlements.size, @links, @range, @rules)
 }
 
-fn find_trips(count: Size, links: [Link], range: Int?, rules: Rules) -> Frozen<Travel> {
+fn find_trips(count: Size, links: [Link], range: Size?, rules: Rules) -> Frozen<Travel> {
   Frozen.of(Travel.new(count, links, range, cost => growth.ease(cost, rules)))
 }
 
 fn number_settlements(settlements: [Settlement]) -> Map<Text, Size> fails Problem {
+  claim if succeeds { are_numbers(result, settlements) }
+
   var numbers = Map<Text, Size>()
   for number, settlement in settlements {
     if numbers.has(settlement.name) { fail :duplicate_settlement(settlement.name) }
@@ -90,8 +134,10 @@ fn link_for(road: Road, numbers: Map<Text, Size>) -> Link fails Problem {
 }
 
 // It's none if some service has no range.
-fn longest_range(services: [Service]) -> Int? {
-  var longest = 0
+fn longest_range(services: [Service]) -> Size? {
+  claim every service in services { covers(result, service.range) }
+
+  var longest: Size = 0
   for service in services { longest = max(longest, try service.range) }
   longest
 }

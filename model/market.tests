@@ -1,4 +1,4 @@
-import ./travel { Link }
+import ./routes { Link }
 
 // Two neighbors, whose customers mind the journey so little that only attraction counts.
 fn pair() -> Travel {

@@ -1,48 +1,75 @@
 // Finds who can reach each center, and how much the journey puts them off.
 
-import graph
-
-// A two-way road between two settlements, which are given by number.
-pub data Link { from: Size, to: Size, cost: u32 }
+import ./routes { Link, Route, Search, has_route, is_in_range, is_within }
 
 // The cheapest journey from `origin` to some center. `ease` multiplies that center's pull.
 pub data Trip { origin: Size, cost: Int, ease: F64 }
 
 // For each center, the trips that lead to it, cheapest first.
-pub type Travel { trips: List<List<Trip>> }
+pub type Travel {
+  pub readonly trips: List<List<Trip>>,
+  pub readonly links: ProofOnly<List<Link>>,
+  pub readonly range: ProofOnly<Size?>,
+}
+  claim every center, trips in @trips { are_cheapest(trips, center, @range, @links) }
+  claim every trips in @trips { is_in_order(trips, @trips.size) }
+
+// Each trip follows roads and is within range, and no route that's within range is missed or
+// costs less.
+pub spec fn are_cheapest(trips: [Trip], center: Int, range: Size?, links: [Link]) -> Bool {
+  (every trip in trips {
+    is_in_range(trip.cost, range) and has_route(links, trip.origin, center, trip.cost)
+  })
+    and every route: Route {
+      if route.leads_to(center, links) and is_in_range(route.cost(), range) {
+        any trip in trips { trip.origin == route.origin and trip.cost <= route.cost() }
+      }
+    }
+}
+
+// The cheapest are first, and each is from a different one of `count` settlements.
+pub spec fn is_in_order(trips: [Trip], count: Int) -> Bool {
+  (every trip in trips { trip.origin < count }) and every j in 0..trips.size {
+    every i in 0..j {
+      trips[i].cost <= trips[j].cost and trips[i].origin != trips[j].origin
+    }
+  }
+}
 
 // Keeps the trips that cost no more than `range`, or all of them if it's none.
-pub fn Travel.new(count: Size, links: [Link], range: Int?, ease_of: fn(Int) -> F64) -> Travel {
-  network = graph.Network.undirected(count, links.map(link => (link.from, link.to)))
-    else panic("links join settlements that exist")
-  costs = links.map(link => link.cost)
-
-  var search = graph.Search.new(count), trips = List<List<Trip>>()
-  for center in 0..count {
-    var found = List<Trip>()
-    search.start([graph.Step { to: center, cost: 0 }])
-
-    // The search returns each settlement at most once.
-    for _ in 0..count {
-      (origin, cost) = search.next() else break
-      if not is_within(cost, range) { break }
-      found.push(Trip { origin, cost, ease: ease_of(cost) })
-      search.relax_out_edges(network, costs, _ => 0)
-    }
-
-    found.shrink_to_fit()
-    trips.push(found)
+pub fn Travel.new(count: Size, links: [Link], range: Size?, ease_of: fn(Int) -> F64) -> Travel {
+  claim result.trips.size == count and result.links == links and result.range == range
+  claim every trips in result.trips {
+    every trip in trips { identical(trip.ease, ease_of(trip.cost)) }
   }
 
-  Travel { trips }
+  var search = Search.new(count, links), trips = List<List<Trip>>()
+  for center in 0..count {
+    invariant search.links == links and search.count() == count and trips.size == center
+    invariant every at, done in trips { are_cheapest(done, at, range, links) }
+    invariant every done in trips { is_in_order(done, count) }
+
+    fares = search.fares_to(center, range)
+    trips.push(fares.map(fare => Trip {
+      origin: fare.origin,
+      cost: fare.cost,
+      ease: ease_of(fare.cost),
+    }))
+  }
+
+  Travel { trips, links: proof_only(links), range: proof_only(range) }
+}
+
+// Whether trips that were found as far as `found` include all those within `range`.
+pub spec fn covers(found: Size?, range: Size?) -> Bool {
+  if range is some(limit) { is_in_range(limit, found) } else { found is none }
 }
 
 // The trips to a center that cost no more than `range`, including the one from the center itself.
-pub fn Travel.trips_to(self, center: Size, range: Int?) -> [Trip] {
+pub fn Travel.trips_to(self, center: Size, range: Size?) -> [Trip] {
+  claim if covers(@range, range) { are_cheapest(result, center, range, @links) }
+  claim is_in_order(result, @trips.size)
+
   trips = @trips[center][..]
   trips[..trips.partition_point(trip => is_within(trip.cost, range))]
-}
-
-fn is_within(cost: Int, range: Int?) -> Bool {
-  if range is some(limit) { cost <= limit } else { true }
 }

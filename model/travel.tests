@@ -1,9 +1,9 @@
-fn travel_of(count: Size, roads: [(Int, Int, Int)], range: Int? = none) -> Travel {
+fn travel_of(count: Size, roads: [(Int, Int, Int)], range: Size? = none) -> Travel {
   links = roads.map(((from, to, cost)) => Link { from, to, cost: u32(cost) })
   Travel.new(count, links, range, cost => 1.0 / F64(cost + 1))
 }
 
-fn Travel.costs_to(self, center: Size, range: Int? = none) -> List<(Int, Int)> {
+fn Travel.costs_to(self, center: Size, range: Size? = none) -> List<(Int, Int)> {
   @trips_to(center, range).map(trip => (Int(trip.origin), trip.cost))
 }
 

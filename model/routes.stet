@@ -1,0 +1,268 @@
+// Says what a route is, and finds the cheapest ones to a center by Dijkstra's algorithm. The
+// package graph has such a search too, but its claims don't say what it finds.
+
+// A two-way road between two settlements, which are given by number.
+pub data Link { from: Size, to: Size, cost: u32 }
+
+// A journey from `origin`. Each leg is written in the direction of travel.
+pub spec data Route { origin: Int, legs: List<Link> }
+
+pub spec fn Route.cost(self) -> Int { @legs.sum(leg => leg.cost) }
+
+// Whether each leg is a road that starts where the last one ended, and they end at `center`.
+pub spec fn Route.leads_to(self, center: Int, links: [Link]) -> Bool {
+  decreases @legs.size
+
+  leg = @legs.first() else return @origin == center
+  leg.from == @origin
+    and is_road(leg, links)
+    and Route { origin: leg.to, legs: @legs[1..] }.leads_to(center, links)
+}
+
+spec fn is_road(leg: Link, links: [Link]) -> Bool {
+  any link in links {
+    link == leg or (link.from == leg.to and link.to == leg.from and link.cost == leg.cost)
+  }
+}
+
+pub spec fn has_route(links: [Link], origin: Int, center: Int, cost: Int) -> Bool {
+  any route: Route {
+    route.origin == origin and route.leads_to(center, links) and route.cost() == cost
+  }
+}
+
+pub spec fn is_in_range(cost: Int, range: Size?) -> Bool {
+  if range is some(limit) { cost <= limit } else { true }
+}
+
+pub fn is_within(cost: Int, range: Size?) -> Bool {
+  claim result == is_in_range(cost, range)
+
+  cost <= (range else return true)
+}
+
+// A settlement, and what some route from it to the center costs.
+pub data Fare { origin: Size, cost: Int }
+
+// Whether `origin` has a fare of `cost` or less.
+pub spec fn has_fare(fares: [Fare], origin: Int, cost: Int) -> Bool {
+  any fare in fares { fare.origin == origin and fare.cost <= cost }
+}
+
+// For each settlement, the roads that arrive there.
+fn arrivals_of(count: Size, links: [Link]) -> List<List<Link>> {
+  claim result.size == count
+  claim are_arrivals(result, links)
+
+  var arrivals = List.filled(count, List<Link>())
+  for at, link in links {
+    invariant arrivals.size == count and are_arrivals(arrivals, links[..at])
+
+    arrivals[link.to].push(link)
+    arrivals[link.from].push(Link { from: link.to, to: link.from, cost: link.cost })
+  }
+
+  arrivals
+}
+
+spec fn are_arrivals(arrivals: [List<Link>], links: [Link]) -> Bool {
+  (every place, legs in arrivals {
+    every leg in legs { leg.to == place and is_road(leg, links) }
+  })
+    and every leg: Link {
+      if is_road(leg, links) { leg.to < arrivals.size and arrivals[leg.to].has(leg) }
+    }
+}
+
+// The searches of one map share these lists, so that each takes time only for what's in range.
+pub type Search {
+  pub readonly links: ProofOnly<List<Link>>,
+  arrivals: List<List<Link>>,
+  least_costs: List<Int?>,
+  is_found: List<Bool>,
+}
+  claim are_arrivals(@arrivals, @links)
+  claim every cost in @least_costs { cost is none }
+  claim every is_found in @is_found { not is_found }
+
+pub spec fn Search.count(self) -> Int { @arrivals.size }
+
+pub fn Search.new(count: Size, links: [Link]) -> Search {
+  claim result.links == links and result.count() == count
+
+  Search {
+    links: proof_only(links),
+    arrivals: arrivals_of(count, links),
+    least_costs: List.filled(count, none),
+    is_found: List.filled(count, false),
+  }
+}
+
+// Each settlement that's within range of the center, with its least cost, cheapest first.
+pub fn Search.fares_to(edit self, center: Size, range: Size?) -> List<Fare> {
+  claim @links == old @links
+  claim are_real(result, center, range, @links)
+  claim every route: Route {
+    if route.leads_to(center, @links) and is_in_range(route.cost(), range) {
+      has_fare(result, route.origin, route.cost())
+    }
+  }
+
+  claim is_in_order(result)
+  claim @count() == (old self).count() and every fare in result { fare.origin < @count() }
+
+  var found = List<Fare>(), queue = Heap<Fare>()
+  proof stays_home(@links, center)
+  offer(edit queue, edit @least_costs, Fare { origin: center, cost: 0 })
+  loop {
+    invariant is_heap(queue.items(), is_cheaper)
+    invariant is_in_order(found)
+    invariant every done in found {
+      every waiting in queue.items() { done.cost <= waiting.cost }
+    }
+
+    invariant are_real(found, center, range, @links)
+      and are_real(queue.items(), center, range, @links)
+    invariant every place, is_found in @is_found { is_found == starts_at(found, place) }
+    invariant are_listed(@least_costs, found, queue.items())
+    invariant is_at_most(@least_costs, center, 0)
+    invariant every done in found {
+      done.origin < @arrivals.size
+        and are_offered(@arrivals[done.origin], done.cost, range, @least_costs)
+    }
+
+    fare = queue.pop(is_cheaper) else break
+    if @is_found[fare.origin] { continue }
+    @is_found[fare.origin] = true
+    found.push(fare)
+
+    for at, leg in @arrivals[fare.origin] {
+      invariant is_heap(queue.items(), is_cheaper)
+      invariant every done in found {
+        every waiting in queue.items() { done.cost <= waiting.cost }
+      }
+
+      invariant are_real(queue.items(), center, range, @links)
+      invariant are_listed(@least_costs, found, queue.items())
+      invariant is_at_most(@least_costs, center, 0)
+      invariant every done in found[..found.size - 1] {
+        are_offered(@arrivals[done.origin], done.cost, range, @least_costs)
+      }
+
+      invariant are_offered(@arrivals[fare.origin][..at], fare.cost, range, @least_costs)
+
+      cost = fare.cost + leg.cost
+      proof one_more_leg(@links, leg, center, fare.cost)
+      if is_within(cost, range) {
+        offer(edit queue, edit @least_costs, Fare { origin: leg.from, cost })
+      }
+    }
+  }
+
+  prove every route: Route {
+    if route.leads_to(center, @links) and is_in_range(route.cost(), range) {
+      has_fare(found, route.origin, route.cost())
+    }
+  } by {
+    covers_route(found, route, center, range, @links)
+  }
+
+  for at, fare in found {
+    invariant every place, is_found in @is_found { not is_found or starts_at(found[at..], place) }
+    invariant every place, least in @least_costs { least is none or starts_at(found[at..], place) }
+
+    @least_costs[fare.origin] = none
+    @is_found[fare.origin] = false
+  }
+
+  found
+}
+
+// Queues a fare if it's the cheapest yet from its origin.
+fn offer(edit queue: Heap<Fare>, edit least_costs: [Int?], fare: Fare) {
+  if least_costs[fare.origin] is some(least) and least <= fare.cost { return }
+  least_costs[fare.origin] = fare.cost
+  queue.push(fare, is_cheaper)
+}
+
+fn is_cheaper(a: Fare, b: Fare) -> Bool { a.cost < b.cost }
+
+spec fn are_real(fares: [Fare], center: Int, range: Size?, links: [Link]) -> Bool {
+  every fare in fares {
+    is_in_range(fare.cost, range) and has_route(links, fare.origin, center, fare.cost)
+  }
+}
+
+spec fn starts_at(fares: [Fare], origin: Int) -> Bool {
+  any fare in fares { fare.origin == origin }
+}
+
+spec fn is_in_order(fares: [Fare]) -> Bool {
+  every j in 0..fares.size {
+    every i in 0..j {
+      fares[i].cost <= fares[j].cost and fares[i].origin != fares[j].origin
+    }
+  }
+}
+
+spec fn are_listed(least_costs: [Int?], found: [Fare], queue: [Fare]) -> Bool {
+  every place, least in least_costs {
+    if least is some(cost) { has_fare(found, place, cost) or has_fare(queue, place, cost) }
+  }
+}
+
+spec fn is_at_most(least_costs: [Int?], place: Size, cost: Int) -> Bool {
+  place < least_costs.size and least_costs[place] is some(least) and least <= cost
+}
+
+spec fn are_offered(legs: [Link], cost: Int, range: Size?, least_costs: [Int?]) -> Bool {
+  every leg in legs {
+    if is_in_range(cost + leg.cost, range) { is_at_most(least_costs, leg.from, cost + leg.cost) }
+  }
+}
+
+proof fn stays_home(links: [Link], center: Size) {
+  claim has_route(links, center, center, 0)
+
+  route = Route { origin: center, legs: [] }
+  prove route.leads_to(center, links) and route.cost() == 0
+}
+
+proof fn one_more_leg(links: [Link], leg: Link, center: Int, cost: Int) {
+  require is_road(leg, links), has_route(links, leg.to, center, cost)
+  claim has_route(links, leg.from, center, cost + leg.cost)
+
+  prove every rest: Route {
+    if rest.origin == leg.to and rest.leads_to(center, links) and rest.cost() == cost {
+      has_route(links, leg.from, center, cost + leg.cost)
+    }
+  } by {
+    route = Route { origin: leg.from, legs: [leg] + rest.legs }
+    prove route.legs[1..] == rest.legs
+    prove route.leads_to(center, links) and route.cost() == cost + leg.cost
+  }
+}
+
+// If no road improves on the fares, then no route does.
+proof fn covers_route(fares: [Fare], route: Route, center: Int, range: Size?, links: [Link]) {
+  require has_fare(fares, center, 0)
+  require every fare in fares {
+    every leg: Link {
+      if is_road(leg, links)
+          and leg.to == fare.origin
+          and is_in_range(fare.cost + leg.cost, range) {
+        has_fare(fares, leg.from, fare.cost + leg.cost)
+      }
+    }
+  }
+
+  require route.leads_to(center, links), is_in_range(route.cost(), range)
+  decreases route.legs.size
+  claim has_fare(fares, route.origin, route.cost())
+
+  if route.legs.first() is some(leg) {
+    rest = Route { origin: leg.to, legs: route.legs[1..] }
+    prove route.cost() == leg.cost + rest.cost()
+    covers_route(fares, rest, center, range, links)
+  }
+}
