@@ -1,21 +1,44 @@
 // The shops that compete for one service's customers in one round, and what each settlement can
 // choose from. It says where demand goes, and what a new shop could expect.
 
-import ./shares { Choice, Spending }
-import ./travel { Travel, Trip }
+import ./shares { Choice, Spending, units_to }
+import ./travel { Travel, Trip, starts_at }
 
 // What stays fixed during the round. Both lists have an item for each settlement.
 pub data Conditions { travel: read Travel, range: Size?, demand: [Size], attraction: [F64] }
+  where demand.size == travel.trips.size, attraction.size == demand.size
 
 fn Conditions.trips_to(self, center: Size) -> [Trip] { @travel.trips_to(center, @range) }
 
 // Whether customers from `origin` can get to `center` within the service's range.
-pub spec fn Conditions.connects(self, origin: Int, center: Size) -> Bool {
-  starts_at(@trips_to(center), origin)
+pub spec fn Conditions.connects(self, origin: Int, center: Int) -> Bool {
+  @travel.trip(origin, center, @range) is not none
 }
 
-spec fn starts_at(trips: [Trip], origin: Int) -> Bool {
-  any trip in trips { trip.origin == origin }
+// The open shops that customers from `origin` can reach, among the first `count` centers.
+spec fn Conditions.choices(self, origin: Int, is_open: [Bool], count: Int) -> [Choice] {
+  claim result.size <= max(count, 0)
+
+  if count <= 0 or count > @demand.size { return [] }
+  center = count - 1
+  earlier = @choices(origin, is_open, center)
+  trip = @travel.trip(origin, center, @range) else return earlier
+  if is_open.get(center) != true { return earlier }
+  earlier + [Choice { center, pull: @attraction[center] * trip.ease }]
+}
+
+// Where a settlement's demand goes if these shops are open.
+pub spec fn Conditions.spending(self, origin: Int, is_open: [Bool]) -> Spending? {
+  shares.division(try @demand.get(origin), @choices(origin, is_open, @demand.size))
+}
+
+spec fn Conditions.units(self, origin: Int, center: Int, is_open: [Bool]) -> Int {
+  if @spending(origin, is_open) is some(spending) { units_to(spending.visits, center) } else { 0 }
+}
+
+// The trade that a center gets if these shops are open.
+pub spec fn Conditions.trade(self, center: Int, is_open: [Bool]) -> Int {
+  range_list(0, @demand.size).sum(origin => @units(origin, center, is_open))
 }
 
 // Customers only visit open shops that they can reach, and only go unserved if there are none.
@@ -42,7 +65,7 @@ pub type Competition {
   pub readonly is_open: List<Bool>,
   choices: List<List<Choice>>,
 }
-  claim @choices.size == @is_open.size
+  claim @choices.size == @is_open.size and @is_open.size == @conditions.demand.size
   // A settlement's choices are exactly the open shops that it can reach.
   claim every origin, choices in @choices {
     every center: Size {
@@ -50,12 +73,32 @@ pub type Competition {
         == (center < @is_open.size and @is_open[center] and @conditions.connects(origin, center))
     }
   }
+  claim every origin, choices in @choices { @conditions.are_in_order(origin, choices) }
+
+// Each choice has its center's true pull, and they're in order of center.
+spec fn Conditions.are_in_order(self, origin: Int, choices: [Choice]) -> Bool {
+  (every choice in choices { @is_pull(origin, choice) }) and is_rising(choices)
+}
+
+spec fn is_rising(choices: [Choice]) -> Bool {
+  every j in 0..choices.size {
+    every i in 0..j { choices[i].center < choices[j].center }
+  }
+}
+
+spec fn Conditions.is_pull(self, origin: Int, choice: Choice) -> Bool {
+  choice.center < @attraction.size
+    and @travel.trip(origin, choice.center, @range) is some(trip)
+    and identical(choice.pull, @attraction[choice.center] * trip.ease)
+}
 
 spec fn offers(choices: [Choice], center: Int) -> Bool {
   any choice in choices { choice.center == center }
 }
 
 pub fn Competition.new(conditions: Conditions, is_open: [Bool]) -> Competition {
+  require is_open.size == conditions.demand.size
+
   claim result.is_open == is_open and identical(result.conditions, conditions)
 
   var competition = Competition {
@@ -73,9 +116,13 @@ pub fn Competition.new(conditions: Conditions, is_open: [Bool]) -> Competition {
 
 // Where a settlement's demand goes, given the shops that are open now.
 pub fn Competition.spending(self, origin: Size) -> Spending {
+  require origin < @is_open.size
+
   claim result.total() == @conditions.demand[origin]
   claim @conditions.is_well_spent(origin, result, @is_open)
+  claim identical(@conditions.spending(origin, @is_open), some(result))
 
+  proof same_choices(@conditions, origin, @is_open, @choices[origin], @is_open.size)
   shares.divide(@conditions.demand[origin], @choices[origin])
 }
 
@@ -83,16 +130,39 @@ pub fn Competition.spending(self, origin: Size) -> Spending {
 pub fn Competition.expected_trade(self, center: Size) -> Size {
   require not @is_open[center]
 
+  spec with_shop = @is_open.with_item_at(center, true)
+
+  claim result == @conditions.trade(center, with_shop)
+
+  trips = @conditions.trips_to(center)
   var trade = 0
-  for trip in @conditions.trips_to(center) {
-    var choices = copy @choices[trip.origin]
-    add_in_order(edit choices, @conditions.choice(center, trip))
-    for visit in shares.divide(@conditions.demand[trip.origin], choices).visits {
-      if visit.center == center { trade += visit.units }
-    }
+  for at, trip in trips {
+    invariant trade == trips[..at].sum(done => @conditions.units(done.origin, center, with_shop))
+
+    trade += @expected_units(center, trip)
   }
 
+  proof trade_by_trips(@conditions, center, with_shop, trips)
   trade
+}
+
+// The units that one trip would bring to such a shop.
+fn Competition.expected_units(self, center: Size, trip: Trip) -> Int {
+  proved require center < @is_open.size and not @is_open[center]
+  proved require identical(
+    @conditions.travel.trip(trip.origin, center, @conditions.range),
+    some(trip),
+  )
+
+  spec with_shop = @is_open.with_item_at(center, true)
+
+  claim result == @conditions.units(trip.origin, center, with_shop)
+
+  var choices = copy @choices[trip.origin]
+  add_in_order(edit choices, @conditions.choice(center, trip))
+  proof same_choices(@conditions, trip.origin, with_shop, choices, @is_open.size)
+  visits = shares.divide(@conditions.demand[trip.origin], choices).visits
+  visits.sum(visit => if visit.center == center { Int(visit.units) } else { 0 })
 }
 
 // A quick upper bound on `expected_trade`.
@@ -105,8 +175,9 @@ pub fn Competition.most_trade(self, center: Size) -> Int {
 
 // Opens a shop if its expected trade meets the threshold, and then returns that trade.
 pub fn Competition.try_open(edit self, center: Size, threshold: Size) -> Size? {
-  claim (result is not none) == ((old self).expected_trade(center) >= threshold)
-  claim if result is some(trade) { trade == (old self).expected_trade(center) }
+  spec trade = (old @conditions).trade(center, (old @is_open).with_item_at(center, true))
+
+  claim if result is some(expected) { expected == trade >= threshold } else { trade < threshold }
   claim @is_open == (old @is_open).with_item_at(center, result is not none)
   claim identical(@conditions, old @conditions)
 
@@ -131,11 +202,15 @@ pub fn Competition.close(edit self, center: Size) {
       }
     }
 
+    invariant every origin, choices in @choices { @conditions.are_in_order(origin, choices) }
+
     remove_center(edit @choices[trip.origin], center)
   }
 }
 
 fn Competition.open(edit self, center: Size) {
+  require not @is_open[center]
+
   claim @is_open == (old @is_open).with_item_at(center, true)
   claim identical(@conditions, old @conditions)
 
@@ -150,6 +225,8 @@ fn Competition.open(edit self, center: Size) {
       }
     }
 
+    invariant every origin, choices in @choices { @conditions.are_in_order(origin, choices) }
+
     add_in_order(edit @choices[trip.origin], @conditions.choice(center, trip))
   }
 }
@@ -159,6 +236,12 @@ fn add_in_order(edit choices: List<Choice>, choice: Choice) {
     offers(choices, center) == (center == choice.center or offers(old choices, center))
   }
 
+  claim every each in choices {
+    identical(each, choice) or any other in old choices { identical(each, other) }
+  }
+
+  claim if is_rising(old choices) and not offers(old choices, choice.center) { is_rising(choices) }
+
   choices.insert(choices.partition_point(other => other.center < choice.center), choice)
 }
 
@@ -167,5 +250,84 @@ fn remove_center(edit choices: List<Choice>, center: Size) {
     offers(choices, other) == (other != center and offers(old choices, other))
   }
 
+  claim every each in choices {
+    any other in old choices { identical(each, other) }
+  }
+
+  claim if is_rising(old choices) { is_rising(choices) }
+
   choices.retain(choice => choice.center != center)
+}
+
+// Only one list is in order and offers just the open shops that are in reach.
+proof fn same_choices(
+  conditions: Conditions,
+  origin: Int,
+  is_open: [Bool],
+  choices: [Choice],
+  count: Int,
+) {
+  require 0 <= count <= is_open.size, is_open.size == conditions.demand.size
+  require conditions.are_in_order(origin, choices)
+  require every center: Size {
+    offers(choices, center)
+      == (center < count and is_open[center] and conditions.connects(origin, center))
+  }
+
+  decreases count
+  claim identical(conditions.choices(origin, is_open, count), choices)
+
+  if count == 0 {
+    if choices.first() is some(first) { prove offers(choices, first.center) }
+  } else if offers(choices, count - 1) {
+    last = choices[choices.size - 1]
+    prove offers(choices, last.center)
+    prove last.center == count - 1
+    same_choices(conditions, origin, is_open, choices[..choices.size - 1], count - 1)
+  } else {
+    same_choices(conditions, origin, is_open, choices, count - 1)
+  }
+}
+
+// A center's trade all comes by its trips.
+proof fn trade_by_trips(conditions: Conditions, center: Size, is_open: [Bool], trips: [Trip]) {
+  require travel.is_in_order(trips, conditions.demand.size)
+  require every origin: Int {
+    starts_at(trips, origin) == conditions.connects(origin, center)
+  }
+
+  claim conditions.trade(center, is_open)
+    == trips.sum(trip => conditions.units(trip.origin, center, is_open))
+
+  count = conditions.demand.size
+  units = range_list(0, count).map(origin => conditions.units(origin, center, is_open))
+  prove every origin in 0..count { starts_at(trips, origin) or units[origin] == 0 } by {
+    only_by_trips(conditions, origin, center, is_open)
+  }
+
+  sum_by_origins(units, trips)
+}
+
+proof fn only_by_trips(conditions: Conditions, origin: Int, center: Size, is_open: [Bool]) {
+  claim conditions.connects(origin, center) or conditions.units(origin, center, is_open) == 0
+
+  prove every count in 0..=conditions.demand.size {
+    every choice in conditions.choices(origin, is_open, count) {
+      conditions.connects(origin, choice.center)
+    }
+  }
+}
+
+proof fn sum_by_origins(units: [Int], trips: [Trip]) {
+  require travel.is_in_order(trips, units.size)
+  require every origin in 0..units.size { starts_at(trips, origin) or units[origin] == 0 }
+  decreases trips.size
+  claim units.sum() == trips.sum(trip => units.get(trip.origin) else 0)
+
+  if trips.last() is some(last) {
+    rest = units.with_item_at(last.origin, 0)
+    earlier = trips[..trips.size - 1]
+    sum_by_origins(rest, earlier)
+    sum_same(earlier, trip => rest.get(trip.origin) else 0, trip => units.get(trip.origin) else 0)
+  }
 }

@@ -2,7 +2,7 @@
 
 import ./competition { Competition, Conditions }
 import ./inputs { Service }
-import ./shares { Spending, Visit }
+import ./shares { Spending, units_to }
 import ./travel { Travel }
 
 pub data Opening { center: Size, expected_trade: Size }
@@ -34,10 +34,6 @@ pub spec fn units_spent_at(spending: [Spending], center: Int) -> Int {
   spending.sum(each => units_to(each.visits, center))
 }
 
-spec fn units_to(visits: [Visit], center: Int) -> Int {
-  visits.sum(visit => if visit.center == center { visit.units } else { 0 })
-}
-
 // A market with no shops yet.
 pub fn Market.new(take service: Service, take demand: List<Size>) -> Market {
   claim identical(result.service, old service) and result.demand == old demand
@@ -64,6 +60,8 @@ pub fn Market.play_round(
   attraction: [F64],
   largest_first: [Size],
 ) -> Turnover {
+  require travel.trips.size == @demand.size, attraction.size == @demand.size
+
   claim identical(@service, old @service) and @demand == old @demand
 
   // A shop opens only when its expected trade meets the threshold.

@@ -12,6 +12,10 @@ pub data Spending { visits: List<Visit>, unserved: Size }
 pub spec fn Spending.served(self) -> Int { @visits.sum(visit => visit.units) }
 pub spec fn Spending.total(self) -> Int { @served() + @unserved }
 
+pub spec fn units_to(visits: [Visit], center: Int) -> Int {
+  visits.sum(visit => if visit.center == center { visit.units } else { 0 })
+}
+
 type Whole = Decimal(0)
 
 // Pulls become whole weights, of which the largest is this. It's far above any demand, so rounding
@@ -39,6 +43,9 @@ pub fn divide(demand: Size, choices: [Choice]) -> Spending {
 
   Spending { visits, unserved: 0 }
 }
+
+// Claims call `divide` through this, which a proof takes to be none if that would panic.
+pub fn division(demand: Size, choices: [Choice]) -> Spending? { divide(demand, choices) }
 
 fn split(demand: Size, choices: [Choice]) -> List<Whole> {
   claim result.size == choices.size and result.sum(share => share.units) == demand

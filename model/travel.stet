@@ -65,9 +65,24 @@ pub spec fn covers(found: Size?, range: Size?) -> Bool {
   if range is some(limit) { is_in_range(limit, found) } else { found is none }
 }
 
+// The trip from `origin` to `center`, if there's one within `range`.
+pub spec fn Travel.trip(self, origin: Int, center: Int, range: Size?) -> Trip? {
+  trips = try @trips.get(center)
+  trips.first_where(trip => trip.origin == origin and is_in_range(trip.cost, range))
+}
+
+pub spec fn starts_at(trips: [Trip], origin: Int) -> Bool {
+  any trip in trips { trip.origin == origin }
+}
+
 // The trips to a center that cost no more than `range`, including the one from the center itself.
 pub fn Travel.trips_to(self, center: Size, range: Size?) -> [Trip] {
   claim if covers(@range, range) { are_cheapest(result, center, range, @links) }
+  claim every trip in result { identical(@trip(trip.origin, center, range), some(trip)) }
+  claim every origin: Int {
+    starts_at(result, origin) == (@trip(origin, center, range) is not none)
+  }
+
   claim is_in_order(result, @trips.size)
 
   trips = @trips[center][..]
