@@ -7,8 +7,9 @@ import ./model/comparison
 import ./model/growth
 import ./model/inputs
 import ./model/land { Land }
-import ./model/market { Market, Turnover }
+import ./model/market { Market }
 import ./model/report
+import ./model/turnover { Turnover }
 
 pub type Percent = inputs.Percent
 

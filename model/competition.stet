@@ -177,6 +177,7 @@ pub fn Competition.most_trade(self, center: Size) -> Int {
 pub fn Competition.try_open(edit self, center: Size, threshold: Size) -> Size? {
   spec trade = (old @conditions).trade(center, (old @is_open).with_item_at(center, true))
 
+  claim not (old @is_open)[center]
   claim if result is some(expected) { expected == trade >= threshold } else { trade < threshold }
   claim @is_open == (old @is_open).with_item_at(center, result is not none)
   claim identical(@conditions, old @conditions)

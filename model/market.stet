@@ -4,11 +4,7 @@ import ./competition { Competition, Conditions }
 import ./inputs { Service }
 import ./shares { Spending, units_to }
 import ./travel { Travel }
-
-pub data Opening { center: Size, expected_trade: Size }
-
-// What changed in one round.
-pub data Turnover { closed: List<Size>, opened: List<Opening> }
+import ./turnover { Opening, Turnover, after_closings, after_openings, are_due, are_viable, opens }
 
 // Every list has an item for each settlement, and describes the latest round.
 pub type Market {
@@ -62,16 +58,25 @@ pub fn Market.play_round(
 ) -> Turnover {
   require travel.trips.size == @demand.size, attraction.size == @demand.size
 
+  spec fixed = Conditions { travel, range: old @service.range, demand: old @demand, attraction }
+
   claim identical(@service, old @service) and @demand == old @demand
 
-  // A shop opens only when its expected trade meets the threshold.
+  // The result lists just the shops that opened and closed.
   claim every center, is_open in @is_open {
-    if is_open and not (old @is_open)[center] {
-      any opening in result.opened { opening.center == center }
-    }
+    opens(result.opened, center) == (is_open and not (old @is_open)[center])
+      and result.closed.has(center) == ((old @is_open)[center] and not is_open)
   }
 
-  claim every opening in result.opened { opening.expected_trade >= @service.threshold }
+  claim every opening in result.opened { opening.center < @is_open.size }
+
+  // A shop opens only when its expected trade meets the threshold.
+  claim are_viable(result.opened, after_closings(old @is_open, result.closed), @service, fixed)
+
+  // The last shop to open gets just what it expected.
+  claim if result.opened.last() is some(last) { @trade[last.center] == last.expected_trade }
+
+  claim are_due(result.closed, old @is_open, old @short_rounds, @service, fixed)
 
   // A shop closes only after falling short for the stated number of rounds in a row.
   claim every center, is_open in @is_open {
@@ -88,11 +93,10 @@ pub fn Market.play_round(
   }
 
   // Customers only visit open shops that they can reach, and only go unserved if there are none.
-  claim every origin, spending in @spending {
-    Conditions { travel, range: @service.range, demand: @demand, attraction }.is_well_spent(
-      origin, spending, @is_open,
-    )
-  }
+  claim every origin, spending in @spending { fixed.is_well_spent(origin, spending, @is_open) }
+
+  // Real trade follows the same rule as expected trade.
+  claim every center, trade in @trade { trade == fixed.trade(center, @is_open) }
 
   conditions = Conditions { travel, range: @service.range, demand: @demand, attraction }
   var rivals = Competition.new(conditions, @is_open)
@@ -101,6 +105,7 @@ pub fn Market.play_round(
 
   spending = spending_of(rivals)
   trade = trade_from(spending)
+  proof every_trade(conditions, spending, rivals.is_open)
   is_open = copy rivals.is_open
   short_rounds = List.filled_by(trade.size, center => {
     is_short = is_open[center] and trade[center] < @service.threshold
@@ -125,13 +130,15 @@ fn close_shops(
   require short_rounds.size == rivals.is_open.size
 
   claim identical(rivals.conditions, old rivals.conditions)
-  claim rivals.is_open.size == old rivals.is_open.size
-  claim every center, was_open in old rivals.is_open {
-    rivals.is_open[center] == was_open or (was_open and short_rounds[center] >= service.patience)
-  }
+  claim rivals.is_open == after_closings(old rivals.is_open, result)
+  claim are_due(result, old rivals.is_open, short_rounds, service, rivals.conditions)
 
   var closed = List<Size>()
   for center in reverse largest_first {
+    invariant identical(rivals.conditions, old rivals.conditions)
+    invariant rivals.is_open == after_closings(old rivals.is_open, closed)
+    invariant are_due(closed, old rivals.is_open, short_rounds, service, rivals.conditions)
+
     if not rivals.is_open[center] or short_rounds[center] < service.patience { continue }
     rivals.close(center)
     if rivals.try_open(center, service.threshold) is none { closed.push(center) }
@@ -149,15 +156,16 @@ fn open_shops(
   largest_first: [Size],
 ) -> List<Opening> {
   claim identical(rivals.conditions, old rivals.conditions)
-  claim rivals.is_open.size == old rivals.is_open.size
-  claim every opening in result { opening.expected_trade >= service.threshold }
-  claim every center, is_open in rivals.is_open {
-    is_open == (old rivals.is_open)[center]
-      or (is_open and any opening in result { opening.center == center })
-  }
+  claim rivals.is_open == after_openings(old rivals.is_open, result)
+  claim are_viable(result, old rivals.is_open, service, rivals.conditions)
+  claim every opening in result { was_open.get(opening.center) == false }
 
   var opened = List<Opening>()
   for center in largest_first {
+    invariant identical(rivals.conditions, old rivals.conditions)
+    invariant rivals.is_open == after_openings(old rivals.is_open, opened)
+    invariant are_viable(opened, old rivals.is_open, service, rivals.conditions)
+
     // Most centers have no chance in most rounds, and the bound finds that out far sooner.
     if was_open[center] or rivals.most_trade(center) < service.threshold { continue }
     if rivals.try_open(center, service.threshold) is some(expected_trade) {
@@ -173,6 +181,7 @@ fn spending_of(rivals: Competition) -> List<Spending> {
   claim every origin, spending in result {
     spending.total() == rivals.conditions.demand[origin]
       and rivals.conditions.is_well_spent(origin, spending, rivals.is_open)
+      and identical(rivals.conditions.spending(origin, rivals.is_open), some(spending))
   }
 
   List.filled_by(rivals.is_open.size, origin => rivals.spending(origin))
@@ -200,4 +209,15 @@ fn trade_from(spending: [Spending]) -> List<Size> {
   }
 
   trade
+}
+
+proof fn every_trade(conditions: Conditions, spending: [Spending], is_open: [Bool]) {
+  require spending.size == conditions.demand.size
+  require every origin, each in spending {
+    identical(conditions.spending(origin, is_open), some(each))
+  }
+
+  claim every center in 0..spending.size {
+    units_spent_at(spending, center) == conditions.trade(center, is_open)
+  }
 }
