@@ -6,9 +6,10 @@ pub module
 import ./model/comparison
 import ./model/growth
 import ./model/inputs
-import ./model/land { Land }
+import ./model/land { Land, are_distinct }
 import ./model/market { Market }
 import ./model/report
+import ./model/travel { covers }
 import ./model/turnover { Turnover }
 
 pub type Percent = inputs.Percent
@@ -64,6 +65,48 @@ pub type Region {
   claim @sizes.size == @land.settlements.size
   // No settlement is ever smaller than it started.
   claim every at, size in @sizes { size >= @land.settlements[at].size }
+  // Each service is played with the demand that each settlement has for that service.
+  claim every market in @markets { is_for(market, @land) }
+  claim are_distinct(@markets.map(market => market.service.name))
+  // No call changes the settlements, services or rules that the user gave.
+  claim every pub method {
+    @has_inputs((old @land).settlements, (old self).services(), (old @land).rules)
+  }
+
+spec fn Region.services(self) -> [Service] { @markets.map(market => market.service) }
+
+spec fn Region.has_inputs(
+  self,
+  settlements: [Settlement],
+  services: [Service],
+  rules: Rules,
+) -> Bool {
+  identical(@land.settlements, settlements)
+    and identical(@services(), services)
+    and identical(@land.rules, rules)
+}
+
+spec fn is_for(market: Market, land: Land) -> Bool {
+  market.demand.size == land.settlements.size
+    and covers(land.travel.range, market.service.range)
+    and every at, settlement in land.settlements {
+      market.demand[at] == settlement.demand_for(market.service.name)
+    }
+}
+
+// Customers only visit open shops that roads lead to within the service's range, and only go
+// unserved if there are none.
+spec fn is_served_by_road(market: Market, land: Land) -> Bool {
+  every origin, spending in market.spending {
+    (every visit in spending.visits { can_shop(market, land, origin, visit.center) })
+      and (spending.unserved == 0
+        or every center in 0..market.is_open.size { not can_shop(market, land, origin, center) })
+  }
+}
+
+spec fn can_shop(market: Market, land: Land, origin: Int, center: Int) -> Bool {
+  market.is_open.get(center) == true and land.is_in_reach(origin, center, market.service.range)
+}
 
 // Every settlement starts at its own size, with no services.
 pub fn Region.new(
@@ -72,6 +115,20 @@ pub fn Region.new(
   services: [Service],
   rules: Rules = Rules {},
 ) -> Region fails Problem {
+  claim if succeeds {
+    result.has_inputs(settlements, services, rules) and result.land.roads == roads
+  }
+
+  claim if succeeds {
+    result.round == 0 and every at, size in result.sizes { size == settlements[at].size }
+  }
+
+  claim if succeeds {
+    every market in result.markets {
+      not market.is_open.has(true) and market.short_rounds.all(rounds => rounds == 0)
+    }
+  }
+
   land = Land.new(settlements, roads, services, rules)
   markets = services.map(service => {
     Market.new(service, settlements.map(settlement => Size(settlement.demand_for(service.name))))
@@ -83,6 +140,20 @@ pub fn Region.new(
 // Plays one round. Centers grow or shrink on the last round's trade, then services close and open,
 // and then customers make their visits.
 pub fn Region.play_round(edit self) -> ignorable List<Event> {
+  claim @round == old @round + 1 and identical(@land, old @land)
+
+  // Every service plays one round by the rules, at the centers' new sizes.
+  claim @markets.size == old @markets.size
+  claim every at, market in @markets {
+    market.follows(
+      (old @markets)[at],
+      @land.travel,
+      @sizes.map(size => growth.attraction(size, @land.rules)),
+    )
+  }
+
+  claim every market in @markets { is_served_by_road(market, @land) }
+
   @sizes = @next_sizes()
   @round += 1
 
@@ -90,9 +161,20 @@ pub fn Region.play_round(edit self) -> ignorable List<Event> {
   largest_first = @largest_first()
 
   var events = List<Event>()
-  for edit market in @markets {
+  for at, edit market in @markets {
+    invariant @markets.size == old @markets.size
+    invariant every done in 0..at {
+      @markets[done].follows((old @markets)[done], @land.travel, attraction)
+    }
+
+    invariant every later in at..@markets.size { identical(@markets[later], (old @markets)[later]) }
+
     turnover = market.play_round(@land.travel, attraction, largest_first)
     events.append(events_in(turnover, @round, market.service, @land.settlements))
+  }
+
+  prove every at, market in @markets { is_served_by_road(market, @land) } by {
+    served_by_road(market, (old @markets)[at], @land, attraction)
   }
 
   is_any_short = @markets.any(market => market.short_rounds.any(rounds => rounds > 0))
@@ -120,7 +202,8 @@ pub fn Region.report(self) -> Report {
 
 // Builds a road, which customers use from the next round on.
 pub fn Region.add_road(edit self, road: Road) fails Problem {
-  claim if fails { identical(self, old self) }
+  claim if fails { identical(self, old self) } else { @land.roads == old @land.roads + [road] }
+  claim identical(@markets, old @markets) and @sizes == old @sizes and @round == old @round
 
   @land.add_road(road)
   @is_settled = false
@@ -165,4 +248,18 @@ fn events_in(
   changes.map(((center, change)) => {
     Event { round, settlement: settlements[center].name, service: service.name, change }
   })
+}
+
+proof fn served_by_road(market: Market, before: Market, land: Land, attraction: [F64]) {
+  require is_for(before, land), market.follows(before, land.travel, attraction)
+  claim is_served_by_road(market, land)
+
+  prove every origin in 0..market.demand.size {
+    every center in 0..market.demand.size {
+      (land.travel.trip(origin, center, market.service.range) is not none)
+        == land.is_in_reach(origin, center, market.service.range)
+    }
+  } by {
+    land.trips_are_routes(origin, center, market.service.range)
+  }
 }

@@ -21,6 +21,9 @@ pub data Settlement {
 }
 
 pub fn Settlement.demand_for(self, service: Str) -> Amount {
+  claim result
+    == if @demand_by_service.has(service) { @demand_by_service[service] } else { @demand }
+
   @demand_by_service.get(service) else @demand
 }
 

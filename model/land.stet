@@ -2,7 +2,7 @@
 
 import ./growth
 import ./inputs { Problem, Road, Rules, Service, Settlement }
-import ./routes { Link }
+import ./routes { Link, Route, is_in_range }
 import ./travel { Travel, covers }
 
 // A settlement's number is its position in `settlements`.
@@ -48,6 +48,18 @@ spec fn has_eases(travel: Travel, rules: Rules) -> Bool {
   }
 }
 
+// Whether some route by road leads from `origin` to `center`, at a cost that's within `range`.
+pub spec fn Land.is_in_reach(self, origin: Int, center: Int, range: Size?) -> Bool {
+  any route: Route {
+    route.origin == origin and route.leads_to(center, @links) and is_in_range(route.cost(), range)
+  }
+}
+
+pub proof fn Land.trips_are_routes(self, origin: Int, center: Int, range: Size?) {
+  require covers(@travel.range, range), 0 <= center < @settlements.size
+  claim (@travel.trip(origin, center, range) is not none) == @is_in_reach(origin, center, range)
+}
+
 pub fn Land.new(settlements: [Settlement], roads: [Road], services: [Service], rules: Rules) -> Land
     fails Problem {
   claim if succeeds {
@@ -55,6 +67,7 @@ pub fn Land.new(settlements: [Settlement], roads: [Road], services: [Service], r
   }
 
   claim if succeeds { result.roads == roads }
+  claim if succeeds { are_distinct(services.map(service => service.name)) }
   claim if succeeds {
     every service in services { covers(result.travel.range, service.range) }
   }
@@ -99,7 +112,15 @@ fn number_settlements(settlements: [Settlement]) -> Map<Text, Size> fails Proble
   numbers
 }
 
+pub spec fn are_distinct(names: [Text]) -> Bool {
+  every j in 0..names.size {
+    every i in 0..j { names[i] != names[j] }
+  }
+}
+
 fn check_service_names(settlements: [Settlement], services: [Service]) fails Problem {
+  claim if succeeds { are_distinct(services.map(service => service.name)) }
+
   var names = Set<Text>()
   for service in services {
     if names.has(service.name) { fail :duplicate_service(service.name) }

@@ -4,7 +4,7 @@ import ./competition { Competition, Conditions }
 import ./inputs { Service }
 import ./shares { Spending, units_to }
 import ./travel { Travel }
-import ./turnover { Opening, Turnover, after_closings, after_openings, are_due, are_viable, opens }
+import ./turnover { Opening, Turnover, after_closings, after_openings, are_due, are_viable }
 
 // Every list has an item for each settlement, and describes the latest round.
 pub type Market {
@@ -16,6 +16,7 @@ pub type Market {
 
   // The rounds in a row, up to the latest, in which the shop there fell short.
   pub readonly short_rounds: List<Size>,
+  pub readonly turnover: ProofOnly<Turnover> = proof_only(Turnover { closed: [], opened: [] }),
 }
   claim @spending.size == @demand.size and @is_open.size == @demand.size
   claim @trade.size == @demand.size and @short_rounds.size == @demand.size
@@ -28,6 +29,31 @@ pub type Market {
 
 pub spec fn units_spent_at(spending: [Spending], center: Int) -> Int {
   spending.sum(each => units_to(each.visits, center))
+}
+
+// Whether one round leads from `before` to this market, by the rules.
+pub spec fn Market.follows(self, before: Market, travel: Travel, attraction: [F64]) -> Bool {
+  if not identical(@service, before.service) or @demand != before.demand { return false }
+  if travel.trips.size != @demand.size or attraction.size != @demand.size { return false }
+
+  conditions = Conditions { travel, range: @service.range, demand: @demand, attraction }
+  survivors = after_closings(before.is_open, @turnover.closed)
+  @turnover.lists_changes(before.is_open, @is_open)
+    and are_due(@turnover.closed, before.is_open, before.short_rounds, @service, conditions)
+    and are_viable(@turnover.opened, survivors, @service, conditions)
+    and @counts_short_rounds(before)
+    and (every origin, spending in @spending {
+      conditions.is_well_spent(origin, spending, @is_open)
+    })
+    and every center, trade in @trade { trade == conditions.trade(center, @is_open) }
+}
+
+// A short round adds one to a shop's count, and any other round starts it again.
+spec fn Market.counts_short_rounds(self, before: Market) -> Bool {
+  @short_rounds.size == before.short_rounds.size and every center, rounds in @short_rounds {
+    is_short = @is_open[center] and @trade[center] < @service.threshold
+    rounds == if is_short { before.short_rounds[center] + 1 } else { 0 }
+  }
 }
 
 // A market with no shops yet.
@@ -58,45 +84,10 @@ pub fn Market.play_round(
 ) -> Turnover {
   require travel.trips.size == @demand.size, attraction.size == @demand.size
 
-  spec fixed = Conditions { travel, range: old @service.range, demand: old @demand, attraction }
-
-  claim identical(@service, old @service) and @demand == old @demand
-
-  // The result lists just the shops that opened and closed.
-  claim every center, is_open in @is_open {
-    opens(result.opened, center) == (is_open and not (old @is_open)[center])
-      and result.closed.has(center) == ((old @is_open)[center] and not is_open)
-  }
-
-  claim every opening in result.opened { opening.center < @is_open.size }
-
-  // A shop opens only when its expected trade meets the threshold.
-  claim are_viable(result.opened, after_closings(old @is_open, result.closed), @service, fixed)
+  claim @follows(old self, travel, attraction) and result == @turnover
 
   // The last shop to open gets just what it expected.
   claim if result.opened.last() is some(last) { @trade[last.center] == last.expected_trade }
-
-  claim are_due(result.closed, old @is_open, old @short_rounds, @service, fixed)
-
-  // A shop closes only after falling short for the stated number of rounds in a row.
-  claim every center, is_open in @is_open {
-    if (old @is_open)[center] and not is_open { (old @short_rounds)[center] >= @service.patience }
-  }
-
-  claim every center, rounds in @short_rounds {
-    rounds
-      == if @is_open[center] and @trade[center] < @service.threshold {
-        (old @short_rounds)[center] + 1
-      } else {
-        0
-      }
-  }
-
-  // Customers only visit open shops that they can reach, and only go unserved if there are none.
-  claim every origin, spending in @spending { fixed.is_well_spent(origin, spending, @is_open) }
-
-  // Real trade follows the same rule as expected trade.
-  claim every center, trade in @trade { trade == fixed.trade(center, @is_open) }
 
   conditions = Conditions { travel, range: @service.range, demand: @demand, attraction }
   var rivals = Competition.new(conditions, @is_open)
@@ -116,7 +107,9 @@ pub fn Market.play_round(
   @trade = trade
   @is_open = is_open
   @short_rounds = short_rounds
-  Turnover { closed, opened }
+  turnover = Turnover { closed, opened }
+  @turnover = proof_only(turnover)
+  turnover
 }
 
 // The smallest centers give up first, and each shop that closes may save a rival. If they all

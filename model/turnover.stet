@@ -8,6 +8,16 @@ pub data Opening { center: Size, expected_trade: Size }
 // What changed in one round.
 pub data Turnover { closed: List<Size>, opened: List<Opening> }
 
+// Whether it lists just the shops that opened and those that closed.
+pub spec fn Turnover.lists_changes(self, was_open: [Bool], is_open: [Bool]) -> Bool {
+  was_open.size == is_open.size
+    and (every opening in @opened { opening.center < is_open.size })
+    and every center in 0..is_open.size {
+      opens(@opened, center) == (is_open[center] and not was_open[center])
+        and @closed.has(center) == (was_open[center] and not is_open[center])
+    }
+}
+
 // The shops that are open once these have closed.
 pub spec fn after_closings(is_open: [Bool], closed: [Size]) -> [Bool] {
   claim result.size == is_open.size
