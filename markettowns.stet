@@ -8,9 +8,9 @@ import ./model/growth
 import ./model/inputs
 import ./model/land { Land, are_distinct }
 import ./model/market { Market }
+import ./model/news { are_about_different_shops, events_in, is_true_of, tells_changes }
 import ./model/report
 import ./model/travel { covers }
-import ./model/turnover { Turnover }
 
 pub type Percent = inputs.Percent
 
@@ -32,23 +32,8 @@ pub type Custom = report.Custom
 pub type Shortage = report.Shortage
 pub type Comparison = comparison.Comparison
 pub type Shift = comparison.Shift
-
-// A service opened or closed in a settlement.
-pub data Event { round: Size, settlement: Text, service: Text, change: Change }
-
-// An opening holds the trade that the shop expected.
-pub type Change = opened(Size) | closed
-
-Event is Shown {
-  fn text(self) -> Text {
-    what = match @change {
-      :opened(expected_trade) => "opens, expecting {expected_trade}"
-      :closed => "closes"
-    }
-
-    "round {@round}: {@settlement}'s {@service} {what}"
-  }
-}
+pub type Event = news.Event
+pub type Change = news.Change
 
 // A map and its state. The same inputs always give the same history.
 pub type Region {
@@ -154,6 +139,19 @@ pub fn Region.play_round(edit self) -> ignorable List<Event> {
 
   claim every market in @markets { is_served_by_road(market, @land) }
 
+  // Each event happened, and each opening or closing has one event.
+  claim every event in result {
+    event.round == @round and any at, market in @markets {
+      is_true_of(event, market, (old @markets)[at], @land.settlements)
+    }
+  }
+
+  claim every at, market in @markets {
+    tells_changes(result, market, (old @markets)[at], @land.settlements)
+  }
+
+  claim are_about_different_shops(result)
+
   @sizes = @next_sizes()
   @round += 1
 
@@ -168,9 +166,23 @@ pub fn Region.play_round(edit self) -> ignorable List<Event> {
     }
 
     invariant every later in at..@markets.size { identical(@markets[later], (old @markets)[later]) }
+    invariant every event in events {
+      event.round == @round and any done in 0..at {
+        is_true_of(event, @markets[done], (old @markets)[done], @land.settlements)
+      }
+    }
+
+    invariant every done in 0..at {
+      tells_changes(events, @markets[done], (old @markets)[done], @land.settlements)
+    }
+
+    invariant are_about_different_shops(events)
 
     turnover = market.play_round(@land.travel, attraction, largest_first)
-    events.append(events_in(turnover, @round, market.service, @land.settlements))
+    latest = events_in(turnover, @round, market.service, @land.settlements)
+    proof news.events_are_true(latest, market, (old @markets)[at], @land, attraction, @round)
+    prove every event in events { event.service != market.service.name }
+    events.append(latest)
   }
 
   prove every at, market in @markets { is_served_by_road(market, @land) } by {
@@ -234,19 +246,6 @@ fn Region.next_sizes(self) -> List<Size> {
     supported = growth.supported_size(@land.settlements[center].size, trade, @land.rules)
       else panic("Land.new checked that any center could take all the trade")
     growth.next_size(@sizes[center], supported, @land.rules.growth_percent)
-  })
-}
-
-fn events_in(
-  turnover: Turnover,
-  round: Size,
-  service: Service,
-  settlements: [Settlement],
-) -> List<Event> {
-  changes = turnover.closed.map(center => (center, Change.closed))
-    + turnover.opened.map(opening => (opening.center, Change.opened(opening.expected_trade)))
-  changes.map(((center, change)) => {
-    Event { round, settlement: settlements[center].name, service: service.name, change }
   })
 }
 
