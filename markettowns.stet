@@ -208,6 +208,16 @@ pub fn Region.run(edit self, max_rounds: Size) -> ignorable List<Event> {
 
 // The sizes, ranks and catchment areas of the latest round.
 pub fn Region.report(self) -> Report {
+  claim result.round == @round and result.is_settled == @is_settled
+
+  // Every settlement is there once, largest first, with its own figures.
+  claim result.towns.size == @sizes.size
+  claim every center in 0..@sizes.size {
+    any town in result.towns { report.describes(town, center, @land, @sizes, @markets) }
+  }
+
+  claim result.towns.sorted((a, b) => a.size > b.size)
+
   towns = report.describe_towns(@land, @sizes, @markets, @largest_first())
   Report { round: @round, is_settled: @is_settled, towns }
 }
@@ -232,6 +242,8 @@ pub fn Region.try_road(self, road: Road, max_rounds: Size) -> Comparison fails P
 }
 
 fn Region.largest_first(self) -> List<Size> {
+  claim report.is_largest_first(result, @sizes)
+
   var centers = List.filled_by(@sizes.size, center => Size(center))
   centers.sort_by_int(center => -@sizes[center])
   centers

@@ -2,6 +2,7 @@
 // choose from. It says where demand goes, and what a new shop could expect.
 
 import ./shares { Choice, Spending, units_to }
+import ./sums { sum_in_any_order }
 import ./travel { Travel, Trip, starts_at }
 
 // What stays fixed during the round. Both lists have an item for each settlement.
@@ -306,7 +307,7 @@ proof fn trade_by_trips(conditions: Conditions, center: Size, is_open: [Bool], t
     only_by_trips(conditions, origin, center, is_open)
   }
 
-  sum_by_origins(units, trips)
+  sum_in_any_order(units, trips.map(trip => trip.origin))
 }
 
 proof fn only_by_trips(conditions: Conditions, origin: Int, center: Size, is_open: [Bool]) {
@@ -316,19 +317,5 @@ proof fn only_by_trips(conditions: Conditions, origin: Int, center: Size, is_ope
     every choice in conditions.choices(origin, is_open, count) {
       conditions.connects(origin, choice.center)
     }
-  }
-}
-
-proof fn sum_by_origins(units: [Int], trips: [Trip]) {
-  require travel.is_in_order(trips, units.size)
-  require every origin in 0..units.size { starts_at(trips, origin) or units[origin] == 0 }
-  decreases trips.size
-  claim units.sum() == trips.sum(trip => units.get(trip.origin) else 0)
-
-  if trips.last() is some(last) {
-    rest = units.with_item_at(last.origin, 0)
-    earlier = trips[..trips.size - 1]
-    sum_by_origins(rest, earlier)
-    sum_same(earlier, trip => rest.get(trip.origin) else 0, trip => units.get(trip.origin) else 0)
   }
 }

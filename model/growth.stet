@@ -5,6 +5,9 @@ import ./inputs { Percent, Rules }
 pub type Tier = village | town | city
 
 pub fn tier(size: Size, rules: Rules) -> Tier {
+  claim (result is :city) == (size >= rules.city_size)
+  claim (result is :village) == (size < min(rules.town_size, rules.city_size))
+
   if size >= rules.city_size { :city } else if size >= rules.town_size { :town } else { :village }
 }
 

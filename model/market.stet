@@ -26,6 +26,10 @@ pub type Market {
   claim every center, trade in @trade { trade == units_spent_at(@spending, center) }
   // So the totals agree too.
   claim @trade.sum() + @spending.sum(each => each.unserved) == @demand.sum()
+  // Only open shops are visited.
+  claim every spending in @spending {
+    every visit in spending.visits { @is_open.get(visit.center) == true }
+  }
 
 pub spec fn units_spent_at(spending: [Spending], center: Int) -> Int {
   spending.sum(each => units_to(each.visits, center))

@@ -2,8 +2,11 @@
 
 import unicode
 import ./growth { Tier }
+import ./inputs { Settlement }
 import ./land { Land }
-import ./market { Market }
+import ./market { Market, units_spent_at }
+import ./shares { units_to }
+import ./sums { sum_in_any_order }
 
 pub data Report {
   round: Size,
@@ -86,6 +89,72 @@ pub fn Report.progress(self) -> Text {
   "{@round.with_noun("round", "rounds")} ({if @is_settled { "settled" } else { "still changing" }})"
 }
 
+// Whether this has the center's own name, size, rank, tier, shops and unserved demand.
+pub spec fn describes(
+  town: Town,
+  center: Int,
+  land: Land,
+  sizes: [Size],
+  markets: [Market],
+) -> Bool {
+  0 <= center < min(sizes.size, land.settlements.size)
+    and town.name == land.settlements[center].name
+    and town.size == sizes[center]
+    and town.rank == 1 + sizes.count(size => size > town.size)
+    and town.tier == growth.tier(town.size, land.rules)
+    and are_shops(town.shops, center, markets, land.settlements)
+    and are_shortages(town.unserved, center, markets)
+}
+
+spec fn are_shops(
+  shops: [Shop],
+  center: Int,
+  markets: [Market],
+  settlements: [Settlement],
+) -> Bool {
+  open = markets.filter(market => market.is_open.get(center) == true)
+  shops.size == open.size
+    and every at, shop in shops { is_shop(shop, center, open[at], settlements) }
+}
+
+spec fn is_shop(shop: Shop, center: Int, market: Market, settlements: [Settlement]) -> Bool {
+  shop.service == market.service.name
+    and market.trade.get(center) == shop.trade
+    and market.short_rounds.get(center) == shop.short_rounds
+    and shop.catchment.sum(custom => custom.units) == shop.trade
+    and market.spending.size == settlements.size
+    and every origin, spending in market.spending {
+      units_from(shop.catchment, settlements[origin].name) == units_to(spending.visits, center)
+    }
+}
+
+spec fn units_from(catchment: [Custom], name: Str) -> Int {
+  catchment.sum(custom => if custom.from == name { custom.units } else { 0 })
+}
+
+spec fn are_shortages(shortages: [Shortage], origin: Int, markets: [Market]) -> Bool {
+  short = markets.filter(market => unserved_at(market, origin) > 0)
+  shortages.size == short.size and every at, shortage in shortages {
+    shortage.service == short[at].service.name and shortage.units == unserved_at(short[at], origin)
+  }
+}
+
+spec fn unserved_at(market: Market, origin: Int) -> Int {
+  market.spending.get(origin)?.unserved else 0
+}
+
+// Whether this lists each center once, from the largest to the smallest.
+pub spec fn is_largest_first(centers: [Size], sizes: [Size]) -> Bool {
+  centers.size == sizes.size
+    and (every center in centers { center < sizes.size })
+    and (every center in 0..sizes.size { centers.has(center) })
+    and every j in 0..centers.size {
+      every i in 0..j {
+        centers[i] != centers[j] and sizes[centers[i]] >= sizes[centers[j]]
+      }
+    }
+}
+
 // Every settlement, in the order of `largest_first`.
 pub fn describe_towns(
   land: Land,
@@ -93,10 +162,16 @@ pub fn describe_towns(
   markets: [Market],
   largest_first: [Size],
 ) -> List<Town> {
+  proved require sizes.size == land.settlements.size and is_largest_first(largest_first, sizes)
+  proved require every market in markets { market.demand.size == sizes.size }
+
+  claim result.size == sizes.size
+  claim every at, town in result { describes(town, largest_first[at], land, sizes, markets) }
+
   var towns = List.filled_by(sizes.size, center => Town {
     name: land.settlements[center].name,
     size: sizes[center],
-    rank: largest_first.partition_point(other => sizes[other] > sizes[center]) + 1,
+    rank: rank_of(sizes[center], sizes, largest_first),
     tier: growth.tier(sizes[center], land.rules),
     shops: [],
     unserved: [],
@@ -104,9 +179,17 @@ pub fn describe_towns(
     catchment: [],
   })
 
-  for market in markets { add_service(edit towns, market) }
+  for at, market in markets {
+    invariant towns.size == sizes.size
+    invariant every center, town in towns { describes(town, center, land, sizes, markets[..at]) }
+
+    add_service(edit towns, market, land.settlements)
+  }
 
   for origin in 0..towns.size {
+    invariant towns.size == sizes.size
+    invariant every center, town in towns { describes(town, center, land, sizes, markets) }
+
     center = market_town_of(origin, sizes, markets) else continue
     towns[origin].market_town = land.settlements[center].name
     towns[center].catchment.push(land.settlements[origin].name)
@@ -115,21 +198,49 @@ pub fn describe_towns(
   largest_first.map(center => towns[center])
 }
 
-fn add_service(edit towns: [Town], market: Market) {
-  service = market.service.name
-  var catchments = List.filled(towns.size, List<Custom>())
-  for origin, spending in market.spending {
-    if spending.unserved > 0 {
-      towns[origin].unserved.push(Shortage { service, units: spending.unserved })
-    }
+fn rank_of(size: Size, sizes: [Size], largest_first: [Size]) -> Size {
+  proved require is_largest_first(largest_first, sizes)
+  claim result == 1 + sizes.count(other => other > size)
 
-    for visit in spending.visits {
-      catchments[visit.center].push(Custom { from: towns[origin].name, units: visit.units })
-    }
+  larger = largest_first.partition_point(center => sizes[center] > size)
+  spec ones = sizes.map(other => if other > size { 1 } else { 0 })
+  proof sum_in_any_order(ones, largest_first)
+  prove ones.sum() == sizes.count(other => other > size)
+  prove every at, center in largest_first {
+    (ones.get(center) else 0) == if at < larger { 1 } else { 0 }
   }
 
-  for center, catchment in take catchments {
+  prove every n in 0..=largest_first.size {
+    largest_first[..n].sum(center => ones.get(center) else 0) == min(n, larger)
+  }
+
+  larger + 1
+}
+
+fn add_service(edit towns: [Town], market: Market, settlements: [Settlement]) {
+  proved require towns.size == settlements.size and market.demand.size == settlements.size
+  proved require have_distinct_names(settlements)
+  claim towns.size == old towns.size
+  claim every center, town in towns {
+    adds_service(town, (old towns)[center], center, market, settlements)
+  }
+
+  service = market.service.name
+  for center, catchment in take catchments_of(market, settlements) {
+    invariant towns.size == old towns.size
+    invariant every done in 0..center {
+      adds_service(towns[done], (old towns)[done], done, market, settlements)
+    }
+
+    invariant every later in center..towns.size { towns[later] == (old towns)[later] }
+
+    unserved = market.spending[center].unserved
+    if unserved > 0 {
+      towns[center].unserved.push(Shortage { service, units: unserved })
+    }
+
     if not market.is_open[center] { continue }
+
     trade = market.trade[center]
     towns[center].shops.push(Shop {
       service,
@@ -138,6 +249,82 @@ fn add_service(edit towns: [Town], market: Market) {
       catchment,
     })
   }
+}
+
+spec fn adds_service(
+  town: Town,
+  before: Town,
+  center: Int,
+  market: Market,
+  settlements: [Settlement],
+) -> Bool {
+  town == Town { ..before, shops: town.shops, unserved: town.unserved }
+    and before.shops.is_prefix_of(town.shops)
+    and before.unserved.is_prefix_of(town.unserved)
+    and are_shops(town.shops[before.shops.size..], center, [market], settlements)
+    and are_shortages(town.unserved[before.unserved.size..], center, [market])
+}
+
+spec fn have_distinct_names(settlements: [Settlement]) -> Bool {
+  every j in 0..settlements.size {
+    every i in 0..j { settlements[i].name != settlements[j].name }
+  }
+}
+
+// For each center, the units that each settlement brought it.
+fn catchments_of(market: Market, settlements: [Settlement]) -> List<List<Custom>> {
+  proved require market.demand.size == settlements.size and have_distinct_names(settlements)
+  claim result.size == settlements.size
+  claim every center, catchment in result {
+    catchment.sum(custom => custom.units) == market.trade[center]
+  }
+
+  claim every center, catchment in result {
+    every origin, spending in market.spending {
+      units_from(catchment, settlements[origin].name) == units_to(spending.visits, center)
+    }
+  }
+
+  var catchments = List.filled(settlements.size, List<Custom>())
+  for origin, spending in market.spending {
+    invariant catchments.size == settlements.size
+    invariant every center, catchment in catchments {
+      catchment.sum(custom => custom.units) == units_spent_at(market.spending[..origin], center)
+    }
+
+    invariant every center, catchment in catchments {
+      every other, each in market.spending {
+        units_from(catchment, settlements[other].name)
+          == if other < origin { units_to(each.visits, center) } else { 0 }
+      }
+    }
+
+    for at, visit in spending.visits {
+      invariant catchments.size == settlements.size
+      invariant every center, catchment in catchments {
+        catchment.sum(custom => custom.units)
+          == units_spent_at(market.spending[..origin], center)
+            + units_to(spending.visits[..at], center)
+      }
+
+      invariant every center, catchment in catchments {
+        every other, each in market.spending {
+          units_from(catchment, settlements[other].name)
+            == if other < origin {
+              units_to(each.visits, center)
+            } else if other == origin {
+              units_to(spending.visits[..at], center)
+            } else {
+              0
+            }
+        }
+      }
+
+      catchments[visit.center].push(Custom { from: settlements[origin].name, units: visit.units })
+    }
+  }
+
+  catchments
 }
 
 // A tie goes to the larger center, and then to the one that was given first.
