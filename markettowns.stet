@@ -218,7 +218,24 @@ pub fn Region.report(self) -> Report {
 
   claim result.towns.sorted((a, b) => a.size > b.size)
 
-  towns = report.describe_towns(@land, @sizes, @markets, @largest_first())
+  // Every unit of demand is in one shop's catchment, or is shown as unserved.
+  claim every service in @services() {
+    every settlement in @land.settlements {
+      report.units_accounted(result.towns, settlement.name, service.name)
+        == settlement.demand_for(service.name)
+    }
+  }
+
+  largest_first = @largest_first()
+  towns = report.describe_towns(@land, @sizes, @markets, largest_first)
+  prove every at, market in @markets {
+    every origin, settlement in @land.settlements {
+      report.units_accounted(towns, settlement.name, market.service.name) == market.demand[origin]
+    }
+  } by {
+    report.accounts_agree(towns, @land, @sizes, @markets, largest_first, at, origin)
+  }
+
   Report { round: @round, is_settled: @is_settled, towns }
 }
 

@@ -1,11 +1,13 @@
 // Describes the latest round by name: sizes, ranks and catchment areas.
 
+part accounts
+
 import unicode
 import ./growth { Tier }
 import ./inputs { Settlement }
-import ./land { Land }
+import ./land { Land, are_distinct }
 import ./market { Market, units_spent_at }
-import ./shares { units_to }
+import ./shares { Visit, units_to }
 import ./sums { sum_in_any_order }
 
 pub data Report {
