@@ -127,6 +127,9 @@ pub fn Region.new(
 pub fn Region.play_round(edit self) -> ignorable List<Event> {
   claim @round == old @round + 1 and identical(@land, old @land)
 
+  // A center only grows or shrinks toward the size that its last round's trade supports.
+  claim (old self).may_grow_to(@sizes)
+
   // Every service plays one round by the rules, at the centers' new sizes.
   claim @markets.size == old @markets.size
   claim every at, market in @markets {
@@ -197,6 +200,12 @@ pub fn Region.play_round(edit self) -> ignorable List<Event> {
 // Plays until the region is settled, or for `max_rounds` if that comes first. Some maps never
 // settle, so `is_settled` says which it was.
 pub fn Region.run(edit self, max_rounds: Size) -> ignorable List<Event> {
+  // It returns the events of every round that it played, and only stops early if it has settled.
+  claim result == Region.play_round.calls.flat_map(call => call.result else [])
+  claim @round == old @round + Region.play_round.calls.size
+  claim @round == old @round + max_rounds or (@is_settled and @round < old @round + max_rounds)
+  claim identical(@land, old @land)
+
   var events = List<Event>()
   for _ in 0..max_rounds {
     if @is_settled { break }
@@ -266,9 +275,21 @@ fn Region.largest_first(self) -> List<Size> {
   centers
 }
 
+// Whether each size is nearer to the one that its trade supports, unless it's there already, and
+// doesn't pass it.
+spec fn Region.may_grow_to(self, sizes: [Size]) -> Bool {
+  sizes.size == @sizes.size and every center, size in @sizes {
+    trade = @markets.sum(market => market.trade.get(center) else 0)
+    supported = @land.settlements[center].size + trade * @land.rules.people_per_100_trade / 100
+    next = sizes[center]
+    size < next <= supported or supported <= next < size or size == next == supported
+  }
+}
+
 fn Region.next_sizes(self) -> List<Size> {
   claim result.size == @sizes.size
   claim every at, size in result { size >= @land.settlements[at].size }
+  claim @may_grow_to(result)
 
   List.filled_by(@sizes.size, center => {
     trade = @markets.sum(market => Int(market.trade[center]))
