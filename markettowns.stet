@@ -222,8 +222,13 @@ pub fn Region.report(self) -> Report {
   // Every settlement is there once, largest first, with its own figures.
   claim result.towns.size == @sizes.size
   claim every center in 0..@sizes.size {
-    any town in result.towns { report.describes(town, center, @land, @sizes, @markets) }
+    any town in result.towns {
+      report.describes(town, center, @land, @sizes, @markets)
+        and report.has_market_town(town, center, @land, @sizes, @markets)
+    }
   }
+
+  claim report.have_catchments(result.towns)
 
   claim result.towns.sorted((a, b) => a.size > b.size)
 

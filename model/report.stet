@@ -145,6 +145,53 @@ spec fn unserved_at(market: Market, origin: Int) -> Int {
   market.spending.get(origin)?.unserved else 0
 }
 
+// Whether the town's market town is a larger center that gets the most of its visits.
+pub spec fn has_market_town(
+  town: Town,
+  origin: Int,
+  land: Land,
+  sizes: [Size],
+  markets: [Market],
+) -> Bool {
+  if town.market_town is none { return visits_none_larger(origin, sizes, markets) }
+  any center, settlement in land.settlements {
+    town.market_town == settlement.name and is_most_visited(center, origin, sizes, markets)
+  }
+}
+
+spec fn visits_none_larger(origin: Int, sizes: [Size], markets: [Market]) -> Bool {
+  0 <= origin < sizes.size and every center, size in sizes {
+    size <= sizes[origin] or units_between(origin, center, markets) == 0
+  }
+}
+
+spec fn is_most_visited(center: Int, origin: Int, sizes: [Size], markets: [Market]) -> Bool {
+  0 <= origin < sizes.size
+    and 0 <= center < sizes.size
+    and sizes[center] > sizes[origin]
+    and every other, size in sizes {
+      size <= sizes[origin]
+        or units_between(origin, other, markets) <= units_between(origin, center, markets)
+    }
+}
+
+spec fn units_between(origin: Int, center: Int, markets: [Market]) -> Int {
+  markets.sum(market => if market.spending.get(origin) is some(spending) {
+    units_to(spending.visits, center)
+  } else {
+    0
+  })
+}
+
+// Whether each town's catchment has just the settlements whose market town it is.
+pub spec fn have_catchments(towns: [Town]) -> Bool {
+  every town in towns {
+    (every other in towns {
+      town.catchment.has(other.name) == (other.market_town == town.name)
+    })
+  }
+}
+
 // Whether this lists each center once, from the largest to the smallest.
 pub spec fn is_largest_first(centers: [Size], sizes: [Size]) -> Bool {
   centers.size == sizes.size
@@ -169,6 +216,11 @@ pub fn describe_towns(
 
   claim result.size == sizes.size
   claim every at, town in result { describes(town, largest_first[at], land, sizes, markets) }
+  claim every at, town in result {
+    has_market_town(town, largest_first[at], land, sizes, markets)
+  }
+
+  claim have_catchments(result)
 
   var towns = List.filled_by(sizes.size, center => Town {
     name: land.settlements[center].name,
@@ -184,6 +236,7 @@ pub fn describe_towns(
   for at, market in markets {
     invariant towns.size == sizes.size
     invariant every center, town in towns { describes(town, center, land, sizes, markets[..at]) }
+    invariant every town in towns { town.market_town is none and town.catchment.is_empty() }
 
     add_service(edit towns, market, land.settlements)
   }
@@ -191,6 +244,9 @@ pub fn describe_towns(
   for origin in 0..towns.size {
     invariant towns.size == sizes.size
     invariant every center, town in towns { describes(town, center, land, sizes, markets) }
+    invariant every done in 0..origin { has_market_town(towns[done], done, land, sizes, markets) }
+    invariant every later in origin..towns.size { towns[later].market_town is none }
+    invariant have_catchments(towns)
 
     center = market_town_of(origin, sizes, markets) else continue
     towns[origin].market_town = land.settlements[center].name
@@ -331,9 +387,36 @@ fn catchments_of(market: Market, settlements: [Settlement]) -> List<List<Custom>
 
 // A tie goes to the larger center, and then to the one that was given first.
 fn market_town_of(origin: Size, sizes: [Size], markets: [Market]) -> Size? {
+  proved require origin < sizes.size
+  claim if result is some(center) {
+    is_most_visited(center, origin, sizes, markets)
+  } else {
+    visits_none_larger(origin, sizes, markets)
+  }
+
   var units_by_center = Map<Size, Int>()
-  for market in markets {
-    for visit in market.spending[origin].visits {
+  for service, market in markets {
+    invariant every center, _ in units_by_center {
+      center < sizes.size and sizes[center] > sizes[origin]
+    }
+
+    invariant every center, size in sizes {
+      size <= sizes[origin]
+        or (units_by_center.get(center) else 0) == units_between(origin, center, markets[..service])
+    }
+
+    visits = market.spending[origin].visits
+    for at, visit in visits {
+      invariant every center, _ in units_by_center {
+        center < sizes.size and sizes[center] > sizes[origin]
+      }
+
+      invariant every center, size in sizes {
+        size <= sizes[origin]
+          or (units_by_center.get(center) else 0)
+            == units_between(origin, center, markets[..service]) + units_to(visits[..at], center)
+      }
+
       if sizes[visit.center] > sizes[origin] {
         units_by_center.get_or_insert(visit.center, 0) += visit.units
       }
