@@ -163,12 +163,6 @@ pub fn Region.play_round(edit self) -> ignorable List<Event> {
 
   var events = List<Event>()
   for at, edit market in @markets {
-    invariant @markets.size == old @markets.size
-    invariant every done in 0..at {
-      @markets[done].follows((old @markets)[done], @land.travel, attraction)
-    }
-
-    invariant every later in at..@markets.size { identical(@markets[later], (old @markets)[later]) }
     invariant every event in events {
       event.round == @round and any done in 0..at {
         is_true_of(event, @markets[done], (old @markets)[done], @land.settlements)
@@ -178,8 +172,6 @@ pub fn Region.play_round(edit self) -> ignorable List<Event> {
     invariant every done in 0..at {
       tells_changes(events, @markets[done], (old @markets)[done], @land.settlements)
     }
-
-    invariant are_about_different_shops(events)
 
     turnover = market.play_round(@land.travel, attraction, largest_first)
     latest = events_in(turnover, @round, market.service, @land.settlements)
@@ -314,6 +306,7 @@ proof fn served_by_road(market: Market, before: Market, land: Land, attraction: 
         == land.is_in_reach(origin, center, market.service.range)
     }
   } by {
+    // This is where a trip that was listed becomes a route by road.
     land.trips_are_routes(origin, center, market.service.range)
   }
 }

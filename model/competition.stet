@@ -137,11 +137,7 @@ pub fn Competition.expected_trade(self, center: Size) -> Size {
 
   trips = @conditions.trips_to(center)
   var trade = 0
-  for at, trip in trips {
-    invariant trade == trips[..at].sum(done => @conditions.units(done.origin, center, with_shop))
-
-    trade += @expected_units(center, trip)
-  }
+  for trip in trips { trade += @expected_units(center, trip) }
 
   proof trade_by_trips(@conditions, center, with_shop, trips)
   trade
@@ -204,8 +200,6 @@ pub fn Competition.close(edit self, center: Size) {
       }
     }
 
-    invariant every origin, choices in @choices { @conditions.are_in_order(origin, choices) }
-
     remove_center(edit @choices[trip.origin], center)
   }
 }
@@ -226,8 +220,6 @@ fn Competition.open(edit self, center: Size) {
             or (other == center and starts_at(trips[..at], origin)))
       }
     }
-
-    invariant every origin, choices in @choices { @conditions.are_in_order(origin, choices) }
 
     add_in_order(edit @choices[trip.origin], @conditions.choice(center, trip))
   }
@@ -279,12 +271,10 @@ proof fn same_choices(
   decreases count
   claim identical(conditions.choices(origin, is_open, count), choices)
 
-  if count == 0 {
-    if choices.first() is some(first) { prove offers(choices, first.center) }
-  } else if offers(choices, count - 1) {
+  if count == 0 { return }
+  if offers(choices, count - 1) {
     last = choices[choices.size - 1]
     prove offers(choices, last.center)
-    prove last.center == count - 1
     same_choices(conditions, origin, is_open, choices[..choices.size - 1], count - 1)
   } else {
     same_choices(conditions, origin, is_open, choices, count - 1)

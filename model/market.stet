@@ -132,10 +132,6 @@ fn close_shops(
 
   var closed = List<Size>()
   for center in reverse largest_first {
-    invariant identical(rivals.conditions, old rivals.conditions)
-    invariant rivals.is_open == after_closings(old rivals.is_open, closed)
-    invariant are_due(closed, old rivals.is_open, short_rounds, service, rivals.conditions)
-
     if not rivals.is_open[center] or short_rounds[center] < service.patience { continue }
     rivals.close(center)
     if rivals.try_open(center, service.threshold) is none { closed.push(center) }
@@ -159,7 +155,6 @@ fn open_shops(
 
   var opened = List<Opening>()
   for center in largest_first {
-    invariant identical(rivals.conditions, old rivals.conditions)
     invariant rivals.is_open == after_openings(old rivals.is_open, opened)
     invariant are_viable(opened, old rivals.is_open, service, rivals.conditions)
 

@@ -137,8 +137,4 @@ pub proof fn events_are_true(
   prove every at, opening in turnover.opened {
     is_about(events[turnover.closed.size + at], land.settlements[opening.center], market.service)
   }
-
-  prove every j in 0..events.size {
-    every i in 0..j { change_at(turnover, i).0 != change_at(turnover, j).0 }
-  }
 }

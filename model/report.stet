@@ -234,7 +234,6 @@ pub fn describe_towns(
   })
 
   for at, market in markets {
-    invariant towns.size == sizes.size
     invariant every center, town in towns { describes(town, center, land, sizes, markets[..at]) }
     invariant every town in towns { town.market_town is none and town.catchment.is_empty() }
 
@@ -242,7 +241,6 @@ pub fn describe_towns(
   }
 
   for origin in 0..towns.size {
-    invariant towns.size == sizes.size
     invariant every center, town in towns { describes(town, center, land, sizes, markets) }
     invariant every done in 0..origin { has_market_town(towns[done], done, land, sizes, markets) }
     invariant every later in origin..towns.size { towns[later].market_town is none }
@@ -263,10 +261,6 @@ fn rank_of(size: Size, sizes: [Size], largest_first: [Size]) -> Size {
   larger = largest_first.partition_point(center => sizes[center] > size)
   spec ones = sizes.map(other => if other > size { 1 } else { 0 })
   proof sum_in_any_order(ones, largest_first)
-  prove ones.sum() == sizes.count(other => other > size)
-  prove every at, center in largest_first {
-    (ones.get(center) else 0) == if at < larger { 1 } else { 0 }
-  }
 
   prove every n in 0..=largest_first.size {
     largest_first[..n].sum(center => ones.get(center) else 0) == min(n, larger)
@@ -285,11 +279,6 @@ fn add_service(edit towns: [Town], market: Market, settlements: [Settlement]) {
 
   service = market.service.name
   for center, catchment in take catchments_of(market, settlements) {
-    invariant towns.size == old towns.size
-    invariant every done in 0..center {
-      adds_service(towns[done], (old towns)[done], done, market, settlements)
-    }
-
     invariant every later in center..towns.size { towns[later] == (old towns)[later] }
 
     unserved = market.spending[center].unserved
@@ -345,7 +334,6 @@ fn catchments_of(market: Market, settlements: [Settlement]) -> List<List<Custom>
 
   var catchments = List.filled(settlements.size, List<Custom>())
   for origin, spending in market.spending {
-    invariant catchments.size == settlements.size
     invariant every center, catchment in catchments {
       catchment.sum(custom => custom.units) == units_spent_at(market.spending[..origin], center)
     }
@@ -358,7 +346,6 @@ fn catchments_of(market: Market, settlements: [Settlement]) -> List<List<Custom>
     }
 
     for at, visit in spending.visits {
-      invariant catchments.size == settlements.size
       invariant every center, catchment in catchments {
         catchment.sum(custom => custom.units)
           == units_spent_at(market.spending[..origin], center)

@@ -55,9 +55,7 @@ fn arrivals_of(count: Size, links: [Link]) -> List<List<Link>> {
   claim are_arrivals(result, links)
 
   var arrivals = List.filled(count, List<Link>())
-  for at, link in links {
-    invariant arrivals.size == count and are_arrivals(arrivals, links[..at])
-
+  for link in links {
     arrivals[link.to].push(link)
     arrivals[link.from].push(Link { from: link.to, to: link.from, cost: link.cost })
   }
@@ -137,14 +135,7 @@ pub fn Search.fares_to(edit self, center: Size, range: Size?) -> List<Fare> {
     found.push(fare)
 
     for at, leg in @arrivals[fare.origin] {
-      invariant is_heap(queue.items(), is_cheaper)
-      invariant every done in found {
-        every waiting in queue.items() { done.cost <= waiting.cost }
-      }
-
-      invariant are_real(queue.items(), center, range, @links)
       invariant are_listed(@least_costs, found, queue.items())
-      invariant is_at_most(@least_costs, center, 0)
       invariant every done in found[..found.size - 1] {
         are_offered(@arrivals[done.origin], done.cost, range, @least_costs)
       }
@@ -262,7 +253,6 @@ proof fn covers_route(fares: [Fare], route: Route, center: Int, range: Size?, li
 
   if route.legs.first() is some(leg) {
     rest = Route { origin: leg.to, legs: route.legs[1..] }
-    prove route.cost() == leg.cost + rest.cost()
     covers_route(fares, rest, center, range, links)
   }
 }

@@ -15,6 +15,5 @@ pub proof fn sum_in_any_order(values: [Int], order: [Size]) {
     rest = values.with_item_at(last, 0)
     earlier = order[..order.size - 1]
     sum_in_any_order(rest, earlier)
-    sum_same(earlier, index => rest.get(index) else 0, index => values.get(index) else 0)
   }
 }

@@ -45,8 +45,6 @@ pub fn Travel.new(count: Size, links: [Link], range: Size?, ease_of: fn(Int) -> 
 
   var search = Search.new(count, links), trips = List<List<Trip>>()
   for center in 0..count {
-    invariant search.links == links and search.count() == count and trips.size == center
-    invariant every at, done in trips { are_cheapest(done, at, range, links) }
     invariant every done in trips { is_in_order(done, count) }
 
     fares = search.fares_to(center, range)
