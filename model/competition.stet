@@ -1,6 +1,8 @@
 // The shops that compete for one service's customers in one round, and what each settlement can
 // choose from. It says where demand goes, and what a new shop could expect.
 
+part proofs/competition
+
 import ./shares { Choice, Spending, units_to }
 import ./sums { sum_in_any_order }
 import ./travel { Travel, Trip, starts_at }
@@ -251,61 +253,4 @@ fn remove_center(edit choices: List<Choice>, center: Size) {
   claim if is_rising(old choices) { is_rising(choices) }
 
   choices.retain(choice => choice.center != center)
-}
-
-// Only one list is in order and offers just the open shops that are in reach.
-proof fn same_choices(
-  conditions: Conditions,
-  origin: Int,
-  is_open: [Bool],
-  choices: [Choice],
-  count: Int,
-) {
-  require 0 <= count <= is_open.size, is_open.size == conditions.demand.size
-  require conditions.are_in_order(origin, choices)
-  require every center: Size {
-    offers(choices, center)
-      == (center < count and is_open[center] and conditions.connects(origin, center))
-  }
-
-  decreases count
-  claim identical(conditions.choices(origin, is_open, count), choices)
-
-  if count == 0 { return }
-  if offers(choices, count - 1) {
-    last = choices[choices.size - 1]
-    prove offers(choices, last.center)
-    same_choices(conditions, origin, is_open, choices[..choices.size - 1], count - 1)
-  } else {
-    same_choices(conditions, origin, is_open, choices, count - 1)
-  }
-}
-
-// A center's trade all comes by its trips.
-proof fn trade_by_trips(conditions: Conditions, center: Size, is_open: [Bool], trips: [Trip]) {
-  require travel.is_in_order(trips, conditions.demand.size)
-  require every origin: Int {
-    starts_at(trips, origin) == conditions.connects(origin, center)
-  }
-
-  claim conditions.trade(center, is_open)
-    == trips.sum(trip => conditions.units(trip.origin, center, is_open))
-
-  count = conditions.demand.size
-  units = range_list(0, count).map(origin => conditions.units(origin, center, is_open))
-  prove every origin in 0..count { starts_at(trips, origin) or units[origin] == 0 } by {
-    only_by_trips(conditions, origin, center, is_open)
-  }
-
-  sum_in_any_order(units, trips.map(trip => trip.origin))
-}
-
-proof fn only_by_trips(conditions: Conditions, origin: Int, center: Size, is_open: [Bool]) {
-  claim conditions.connects(origin, center) or conditions.units(origin, center, is_open) == 0
-
-  prove every count in 0..=conditions.demand.size {
-    every choice in conditions.choices(origin, is_open, count) {
-      conditions.connects(origin, choice.center)
-    }
-  }
 }

@@ -1,6 +1,8 @@
 // Says what a route is, and finds the cheapest ones to a center by Dijkstra's algorithm. The
 // package graph has such a search too, but its claims don't say what it finds.
 
+part proofs/routes
+
 // A two-way road between two settlements, which are given by number.
 pub data Link { from: Size, to: Size, cost: u32 }
 
@@ -178,81 +180,18 @@ fn offer(edit queue: Heap<Fare>, edit least_costs: [Int?], fare: Fare) {
 
 fn is_cheaper(a: Fare, b: Fare) -> Bool { a.cost < b.cost }
 
+// Each is within range, and is what some route costs.
 spec fn are_real(fares: [Fare], center: Int, range: Size?, links: [Link]) -> Bool {
   every fare in fares {
     is_in_range(fare.cost, range) and has_route(links, fare.origin, center, fare.cost)
   }
 }
 
-spec fn starts_at(fares: [Fare], origin: Int) -> Bool {
-  any fare in fares { fare.origin == origin }
-}
-
+// The cheapest are first, and no two have the same origin.
 spec fn is_in_order(fares: [Fare]) -> Bool {
   every j in 0..fares.size {
     every i in 0..j {
       fares[i].cost <= fares[j].cost and fares[i].origin != fares[j].origin
     }
-  }
-}
-
-spec fn are_listed(least_costs: [Int?], found: [Fare], queue: [Fare]) -> Bool {
-  every place, least in least_costs {
-    if least is some(cost) { has_fare(found, place, cost) or has_fare(queue, place, cost) }
-  }
-}
-
-spec fn is_at_most(least_costs: [Int?], place: Size, cost: Int) -> Bool {
-  place < least_costs.size and least_costs[place] is some(least) and least <= cost
-}
-
-spec fn are_offered(legs: [Link], cost: Int, range: Size?, least_costs: [Int?]) -> Bool {
-  every leg in legs {
-    if is_in_range(cost + leg.cost, range) { is_at_most(least_costs, leg.from, cost + leg.cost) }
-  }
-}
-
-proof fn stays_home(links: [Link], center: Size) {
-  claim has_route(links, center, center, 0)
-
-  route = Route { origin: center, legs: [] }
-  prove route.leads_to(center, links) and route.cost() == 0
-}
-
-proof fn one_more_leg(links: [Link], leg: Link, center: Int, cost: Int) {
-  require is_road(leg, links), has_route(links, leg.to, center, cost)
-  claim has_route(links, leg.from, center, cost + leg.cost)
-
-  prove every rest: Route {
-    if rest.origin == leg.to and rest.leads_to(center, links) and rest.cost() == cost {
-      has_route(links, leg.from, center, cost + leg.cost)
-    }
-  } by {
-    route = Route { origin: leg.from, legs: [leg] + rest.legs }
-    prove route.legs[1..] == rest.legs
-    prove route.leads_to(center, links) and route.cost() == cost + leg.cost
-  }
-}
-
-// If no road improves on the fares, then no route does.
-proof fn covers_route(fares: [Fare], route: Route, center: Int, range: Size?, links: [Link]) {
-  require has_fare(fares, center, 0)
-  require every fare in fares {
-    every leg: Link {
-      if is_road(leg, links)
-          and leg.to == fare.origin
-          and is_in_range(fare.cost + leg.cost, range) {
-        has_fare(fares, leg.from, fare.cost + leg.cost)
-      }
-    }
-  }
-
-  require route.leads_to(center, links), is_in_range(route.cost(), range)
-  decreases route.legs.size
-  claim has_fare(fares, route.origin, route.cost())
-
-  if route.legs.first() is some(leg) {
-    rest = Route { origin: leg.to, legs: route.legs[1..] }
-    covers_route(fares, rest, center, range, links)
   }
 }

@@ -1,0 +1,70 @@
+// The terms of the search's invariants, and its lemmas.
+
+part of routes
+
+spec fn starts_at(fares: [Fare], origin: Int) -> Bool {
+  any fare in fares { fare.origin == origin }
+}
+
+// No cost that was noted has been lost: it has been found or beaten, or it's still in the queue.
+spec fn are_listed(least_costs: [Int?], found: [Fare], queue: [Fare]) -> Bool {
+  every place, least in least_costs {
+    if least is some(cost) { has_fare(found, place, cost) or has_fare(queue, place, cost) }
+  }
+}
+
+spec fn is_at_most(least_costs: [Int?], place: Size, cost: Int) -> Bool {
+  place < least_costs.size and least_costs[place] is some(least) and least <= cost
+}
+
+// Each way to add one of these legs to a fare of `cost` has been tried, if it's within range.
+spec fn are_offered(legs: [Link], cost: Int, range: Size?, least_costs: [Int?]) -> Bool {
+  every leg in legs {
+    if is_in_range(cost + leg.cost, range) { is_at_most(least_costs, leg.from, cost + leg.cost) }
+  }
+}
+
+proof fn stays_home(links: [Link], center: Size) {
+  claim has_route(links, center, center, 0)
+
+  route = Route { origin: center, legs: [] }
+  prove route.leads_to(center, links) and route.cost() == 0
+}
+
+proof fn one_more_leg(links: [Link], leg: Link, center: Int, cost: Int) {
+  require is_road(leg, links), has_route(links, leg.to, center, cost)
+  claim has_route(links, leg.from, center, cost + leg.cost)
+
+  prove every rest: Route {
+    if rest.origin == leg.to and rest.leads_to(center, links) and rest.cost() == cost {
+      has_route(links, leg.from, center, cost + leg.cost)
+    }
+  } by {
+    route = Route { origin: leg.from, legs: [leg] + rest.legs }
+    prove route.legs[1..] == rest.legs
+    prove route.leads_to(center, links) and route.cost() == cost + leg.cost
+  }
+}
+
+// If no road improves on the fares, then no route does.
+proof fn covers_route(fares: [Fare], route: Route, center: Int, range: Size?, links: [Link]) {
+  require has_fare(fares, center, 0)
+  require every fare in fares {
+    every leg: Link {
+      if is_road(leg, links)
+          and leg.to == fare.origin
+          and is_in_range(fare.cost + leg.cost, range) {
+        has_fare(fares, leg.from, fare.cost + leg.cost)
+      }
+    }
+  }
+
+  require route.leads_to(center, links), is_in_range(route.cost(), range)
+  decreases route.legs.size
+  claim has_fare(fares, route.origin, route.cost())
+
+  if route.legs.first() is some(leg) {
+    rest = Route { origin: leg.to, legs: route.legs[1..] }
+    covers_route(fares, rest, center, range, links)
+  }
+}
