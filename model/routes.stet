@@ -100,6 +100,7 @@ pub fn Search.new(count: Size, links: [Link]) -> Search {
 
 // Each settlement that's within range of the center, with its least cost, cheapest first.
 pub fn Search.fares_to(edit self, center: Size, range: Size?) -> List<Fare> {
+  claim terminates
   claim @links == old @links
   claim are_real(result, center, range, @links)
   claim every route: Route {
@@ -115,6 +116,7 @@ pub fn Search.fares_to(edit self, center: Size, range: Size?) -> List<Fare> {
   proof stays_home(@links, center)
   offer(edit queue, edit @least_costs, Fare { origin: center, cost: 0 })
   loop {
+    decreases (@is_found.count(is_found => not is_found), queue.size)
     invariant is_heap(queue.items(), is_cheaper)
     invariant is_in_order(found)
     invariant every done in found {
