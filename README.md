@@ -83,17 +83,24 @@ The same inputs always give the same history. A few maps never settle, as when a
 Time and memory grow with the pairs of settlements that are within range of each other, so give services a range on a large map. On one core, the countryside example takes about 2.5 s for 2,500 villages, and 17 s and 110 MB for 10,000.
 
 ## What's proved
-These hold for each service, in every round that finishes:
-- Every unit of a settlement's demand goes to one center or is recorded as unserved, and a center's trade is exactly the units that went to it.
-- Customers only visit open shops that were found to be within reach, and go unserved only if there are none. Finding the cheapest trips is only tested.
-- A shop opens only when its expected trade meets the threshold. That the expected figure is what the shop would get is only tested.
-- A shop closes only after its trade was below the threshold for `patience` rounds in a row.
+These hold for every map, in every call of a `Region` that finishes. The claims are in markettowns.stet.
 
-Also, no settlement is ever smaller than it started, and a road that `add_road` refuses changes nothing.
+| About | What's proved | Where the proof stops |
+|-|-|-|
+| Demand | Every unit that you gave for a service goes to one center or is unserved, and a center's trade is exactly the units that went to it. A report's catchments and unserved units add up to that demand, for each settlement and service. | The size of each share is only tested. |
+| Reach | Customers only visit open shops that your roads lead to within the service's range, and go unserved only if there are none. The cost that's used for a trip is that of its cheapest route. | The formula that turns a size and a cost into a pull is only tested. |
+| Opening | A shop opens only when its expected trade meets the threshold. That figure is the trade that it would get beside the shops that are open when it decides, by the same rule that divides real trade. | That a shop does open when it could, and the order in which centers decide, are only tested. |
+| Closing | A shop closes only after its trade was below the threshold for `patience` rounds in a row, and only if it would be again. | That a failing shop does close is only tested. |
+| Growth | Each round takes a center toward the size that its last trade supports, and not past it. No settlement is ever smaller than it started. | The size of the step is only tested. |
+| Events | Each event names a shop that opened or closed in that round, and each shop that did has exactly one. An opening has its true expected trade. `run` returns the events of all its rounds, and stops early only if `is_settled`. | Their order within a round, and that a settled region stays as it is, are only tested. |
+| Reports | Each settlement is listed once, largest first, with its own size, rank, tier, shops and unserved demand. A market town is a larger place, and no other larger place gets more of the settlement's visits. A settlement has one if it visits any larger place, and is then in that town's catchment and no other's. | How ties are broken, and that a settlement which visits no larger place has no market town, are only tested. |
+| Roads | `add_road` adds just that road to those that are there, and one that it refuses changes nothing. No call changes your settlements, services or rules. | What `try_road` returns is only tested. It can't change the region, which it only reads. |
 
 ## What's only tested
-- That shops do open and close when they should, the size of each share, growth, and that a region hands each service the right demand and reports it faithfully. Generated maps are compared round by round with a plain version of the rules, in tests/plain.tests.
-- That a stronger pull never gets fewer visits, and that a settled region stays as it is.
-- Ranks, market towns and the comparison that `try_road` makes.
+Generated maps are compared round by round with a plain version of the rules, in tests/plain.tests. They have whole and fractional exponents, and cover both of `try_road`'s futures and the shifts between them. Besides the table's last column, these are only tested:
+- That a center which is at least as large and as near never gets fewer visits, apart from the odd unit in a tie.
+- That the quick bound which rules out hopeless openings is never too low.
+- Which inputs `Region.new` accepts, and the text that's printed.
+- That calls finish, apart from the search for routes, and that they don't panic. The tests include the largest amounts, a center of size 2^56, and a map of 2,500 settlements.
 
-Indexes and arithmetic that the compiler can't prove safe are checked at run time.
+Indexes and arithmetic that the compiler can't prove safe are checked at run time, and so is that a settlement's pulls can be divided into shares.
