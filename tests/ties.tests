@@ -28,3 +28,65 @@ test "of two centers that are each owed half a unit, the earlier gets it" {
   expect visits(10, [100, 300], [0, 0]) == [3, 7]
   expect visits(10, [300, 100], [0, 0]) == [8, 2]
 }
+
+// Each unit goes to the center that's furthest below its exact share, or the earliest of those.
+fn exact_visits(demand: Int, pulls: [Int]) -> List<Size> {
+  var units = pulls.map(pull => Size(demand * pull / pulls.sum()))
+  for _ in units.sum()..demand {
+    owed = List.filled_by(pulls.size, at => demand * pulls[at] - units[at] * pulls.sum())
+    units[owed.find_min_by(each => -each) else panic("there are centers")] += 1
+  }
+
+  units
+}
+
+type Pull = Int where 1 <= it <= 12
+type Cost = Int where 0 <= it <= 7
+type Unit = Int where 1 <= it <= 1_000
+data Center { pull: Pull, cost: Cost }
+type Rivals = List<Center> where 1 <= it.size <= 5
+
+// The pairs of exponents that are tried.
+table Law | size_exponent: F64 | distance_exponent: F64 {
+  linear  | 1.0                | 1.0
+  squared | 1.0                | 2.0
+  cubed   | 1.0                | 3.0
+  roots   | 0.5                | 0.5
+}
+
+// A size that gives a center its pull from that far away.
+fn Law.size_for(self, center: Center) -> Int {
+  distance = center.cost + 1
+  match self {
+    :linear => center.pull * distance
+    :squared => center.pull * distance.pow(2)
+    :cubed => center.pull * distance.pow(3)
+    :roots => center.pull.pow(2) * distance
+  }
+}
+
+// The map is built from whole pulls, so the right answer needs no floats.
+test "shares are exact, ties and all, in any units of size and cost" (
+  home_pull: Pull,
+  rivals: Rivals,
+  law: Law,
+  size_unit: Unit,
+  cost_unit: Unit,
+) {
+  centers = [Center { pull: home_pull, cost: 0 }] + rivals
+  pulls = centers.map(center => Int(center.pull))
+  sizes = centers.map(center => law.size_for(center) * size_unit)
+  costs = centers.map(center => center.cost * cost_unit)
+  rules = Rules {
+    size_exponent: law.size_exponent,
+    distance_exponent: law.distance_exponent,
+    local_trip_cost: cost_unit,
+  }
+
+  // Remainders repeat after `pulls.sum()` units, so this meets every tie that the map can have.
+  for offset in 0..pulls.sum() {
+    for demand in [offset, 0xffff_ffff - offset] {
+      expect visits(demand, sizes, costs, rules) == exact_visits(demand, pulls)
+    }
+  }
+}
