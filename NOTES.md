@@ -17,8 +17,8 @@ SPEC.md is a short brief. These are the readings that were chosen.
 7. Trying a road changes nothing, and the differences that it shows come from the road alone.
 
 ## Other rules that a user would notice
-- Ties follow the order in which settlements were given. Of two centers of one size, the earlier decides to open first and to close last. Of two with equal pull, the earlier gets the odd unit.
-- Shares are rounded by largest remainder, so a settlement with one unit of demand always takes it to the strongest pull.
+- Ties follow the order in which settlements were given. Of two centers of one size, the earlier decides to open first and to close last. Of two that are owed the same fraction of a unit, the earlier gets the odd one.
+- Shares are rounded by largest remainder, so a settlement with one unit of demand always takes it to the strongest pull. Remainders count as equal if they're within one part in 2^48 of the settlement's largest share.
 - A shop that closes can't reopen until the next round. One that's spared keeps its count of short rounds until it has a good one.
 - A shop that needs most of the trade around it keeps out even a larger rival, since neither could expect the threshold beside the other.
 - A threshold of 0 opens the service everywhere.

@@ -97,10 +97,10 @@ These hold for every map, in every call of a `Region` that finishes. The claims 
 | Roads | `add_road` adds just that road to those that are there, and one that it refuses changes nothing. No call changes your settlements, services or rules. | What `try_road` returns is only tested. It can't change the region, which it only reads. |
 
 ## What's only tested
-Generated maps are compared round by round with a plain version of the rules, in tests/plain.tests. They have whole and fractional exponents, and cover both of `try_road`'s futures and the shifts between them. Besides the table's last column, these are only tested:
+Generated maps are compared round by round with a plain version of the rules, in tests/plain.tests. They have whole and fractional exponents, and cover both of `try_road`'s futures and the shifts between them. Shares and their ties are also compared with exact whole-number ones, in tests/ties.tests. Besides the table's last column, these are only tested:
 - That a center which is at least as large and as near never gets fewer visits, apart from the odd unit in a tie.
 - That the quick bound which rules out hopeless openings is never too low.
 - Which inputs `Region.new` accepts, and the text that's printed.
 - That calls finish, apart from the search for routes, and that they don't panic. The tests include the largest amounts, a center of size 2^56, and a map of 2,500 settlements.
 
-Indexes and arithmetic that the compiler can't prove safe are checked at run time, and so is that a settlement's pulls can be divided into shares.
+Indexes and arithmetic that the compiler can't prove safe are checked at run time. Shares are worked out in floats, so each division also checks that rounding them down leaves from none to one unit a shop to hand out. The proof about demand rests on that check.

@@ -116,7 +116,7 @@ pub fn Region.new(
 
   land = Land.new(settlements, roads, services, rules)
   markets = services.map(service => {
-    Market.new(service, settlements.map(settlement => Size(settlement.demand_for(service.name))))
+    Market.new(service, settlements.map(settlement => settlement.demand_for(service.name)))
   })
 
   Region { land, sizes: settlements.map(settlement => Size(settlement.size)), markets }

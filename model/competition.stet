@@ -3,12 +3,13 @@
 
 part proofs/competition
 
+import ./inputs { Amount }
 import ./shares { Choice, Spending, units_to }
 import ./sums { sum_in_any_order }
 import ./travel { Travel, Trip, starts_at }
 
 // What stays fixed during the round. Both lists have an item for each settlement.
-pub data Conditions { travel: read Travel, range: Size?, demand: [Size], attraction: [F64] }
+pub data Conditions { travel: read Travel, range: Size?, demand: [Amount], attraction: [F64] }
   where demand.size == travel.trips.size, attraction.size == demand.size
 
 fn Conditions.trips_to(self, center: Size) -> [Trip] { @travel.trips_to(center, @range) }

@@ -12,7 +12,7 @@ fn Competition.trade_of(self, center: Size) -> Int {
   visits.filter(visit => visit.center == center).sum(visit => visit.units)
 }
 
-const demand: List<Size> = [60, 60, 60, 60]
+const demand: List<Amount> = [60, 60, 60, 60]
 const attraction: List<F64> = [1.0, 1.0, 1.0, 3.0]
 
 test "customers weigh size against distance" {
@@ -53,7 +53,7 @@ test "a new shop gets exactly the trade that it expected" (
   threshold: u8,
 ) {
   roads = row()
-  demands = wants.map(units => Size(units))
+  demands = wants.map(units => Amount(units))
   attractions = sizes.map(size => F64(size + 1))
   conditions = Conditions {
     travel: roads,

@@ -1,7 +1,7 @@
 // One service across the whole map: where it's open, how it traded, and when it opens and closes.
 
 import ./competition { Competition, Conditions }
-import ./inputs { Service }
+import ./inputs { Amount, Service }
 import ./shares { Spending, units_to }
 import ./travel { Travel }
 import ./turnover { Opening, Turnover, after_closings, after_openings, are_due, are_viable }
@@ -9,7 +9,7 @@ import ./turnover { Opening, Turnover, after_closings, after_openings, are_due, 
 // Every list has an item for each settlement, and describes the latest round.
 pub type Market {
   pub readonly service: Service,
-  pub readonly demand: List<Size>,
+  pub readonly demand: List<Amount>,
   pub readonly spending: List<Spending>,
   pub readonly is_open: List<Bool>,
   pub readonly trade: List<Size>,
@@ -61,7 +61,7 @@ spec fn Market.counts_short_rounds(self, before: Market) -> Bool {
 }
 
 // A market with no shops yet.
-pub fn Market.new(take service: Service, take demand: List<Size>) -> Market {
+pub fn Market.new(take service: Service, take demand: List<Amount>) -> Market {
   claim identical(result.service, old service) and result.demand == old demand
   claim every is_open in result.is_open { not is_open }
   claim every rounds in result.short_rounds { rounds == 0 }

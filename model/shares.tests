@@ -3,7 +3,7 @@ fn choices_with(pulls: [F64]) -> List<Choice> {
 }
 
 // The units that each choice gets, including the zeros.
-fn units(demand: Size, pulls: [F64]) -> List<Int> {
+fn units(demand: Amount, pulls: [F64]) -> List<Int> {
   var result = List.filled(pulls.size, 0)
   for visit in divide(demand, choices_with(pulls)).visits { result[visit.center] = visit.units }
   result
@@ -16,6 +16,19 @@ test "demand is divided in proportion to pull" {
 
 test "the odd unit in a tie goes to the earlier choice" {
   expect units(100, [1.0, 1.0, 1.0]) == [34, 33, 33]
+}
+
+test "a tie among thousands of choices goes to the earlier too" {
+  // The large choice is owed 1,500.5 units, and each small one half a unit.
+  small = List.filled(3_001, each(0.1, 1.0 / 3.0))
+  large = [small[0] * 3_001.0]
+  expect units(3_001, large + small) == [1_501] + List.filled(1_500, 1) + List.filled(1_501, 0)
+  expect units(3_001, small + large) == List.filled(1_501, 1) + List.filled(1_500, 0) + [1_500]
+}
+
+test "pulls that differ by one part in 2^46 aren't tied, however many there are" {
+  weaker = List.filled(each(1, 4_000), F64(1 << 46))
+  expect units(1, weaker + [F64((1 << 46) + 1)]).last() == 1
 }
 
 test "a single unit goes to the strongest pull" {
@@ -44,7 +57,7 @@ test "a share is within a unit of exact, and follows pull" (demand: u32, strengt
 }
 
 // The units that a newcomer gets if it wins every tie, and if it loses every tie.
-fn newcomer_units(demand: Size, rivals: [F64], pull: F64) -> [Int; 2] {
+fn newcomer_units(demand: Amount, rivals: [F64], pull: F64) -> [Int; 2] {
   [units(demand, [pull] + rivals)[0], units(demand, rivals + [pull])[rivals.size]]
 }
 

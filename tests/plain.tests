@@ -2,6 +2,7 @@
 // plain version keeps no index, and calls none of the package's code.
 
 import markettowns { Percent, Region, Report, Road, Rules, Service, Settlement, Shift, Shop, Town }
+import math
 
 const count = 5
 const no_way = 1_000_000
@@ -93,17 +94,15 @@ fn Plain.visits(self, service: Int, origin: Int) -> List<Int> {
   strongest = pulls.max() else 0.0
   if strongest == 0.0 { return List.filled(count, 0) }
 
-  // Pulls count to one part in 2^48.
-  weights =
-    pulls.map(pull => (pull / strongest * F64(1 << 48)).round().to_int() else panic("it's finite"))
   demand = Int(trade.demand[origin])
+  units_per_pull = F64(demand) / math.exact_sum(pulls)
+  tolerance = strongest * units_per_pull / F64(1 << 48)
   var units = List.filled(count, 0)
   for _ in 0..demand {
-    // Each unit goes to the center that's furthest below its exact share.
-    centers = List.filled_by(count, center => center)
-    neediest =
-      centers.sorted_by(center => units[center] * weights.sum() - demand * weights[center])[0]
-    units[neediest] += 1
+    // Each unit goes to the center that's furthest below its exact share, or the earliest of those.
+    owed = List.filled_by(count, center => pulls[center] * units_per_pull - F64(units[center]))
+    most = owed.max() else panic("there are centers")
+    units[owed.find_where(each => most - each <= tolerance) else panic("one is owed the most")] += 1
   }
 
   units
