@@ -142,6 +142,37 @@ test "a bridge draws trade to the larger bank" {
   expect effect.without_road.unserved() == 220 and effect.with_road.unserved() == 20
 }
 
+// The words of a settlement's row in a printed comparison.
+fn row_of(effect: Comparison, name: Str) -> Text {
+  row = "{effect}".lines().first_where(line => line.starts_with(name)) else panic("it shifted")
+  row.words().list().join(" ")
+}
+
+// Nobody grows here, so a road only changes where Yew shops.
+fn still_country(services: [Service]) -> Region {
+  settlements = [
+    Settlement { name: "Ash", size: 900, demand: 100 },
+    Settlement { name: "Oak", size: 100, demand: 100 },
+    Settlement { name: "Yew", size: 50, demand: 10 },
+  ]
+  roads = [Road { from: "Yew", to: "Oak", cost: 1 }]
+  var region = Region.new(settlements, roads, services, Rules { people_per_100_trade: 0 })
+  region.run(100)
+  region
+}
+
+test "a comparison shows a change of market town" {
+  region = still_country([Service { name: "smith", threshold: 50, range: 1 }])
+  effect = region.try_road(Road { from: "Yew", to: "Ash", cost: 1 }, 100)
+  expect row_of(effect, "Yew") == "Yew 50 3 village 0 Oak -> Ash"
+}
+
+test "a comparison shows that one service came within reach and another left it" {
+  smith = Service { name: "smith", threshold: 100, range: 1 }
+  effect = still_country([smith, Service { name: "mint", threshold: 200 }]).try_road(bridge, 100)
+  expect row_of(effect, "Yew") == "Yew 50 3 village mint 10 -> smith 10 Oak -> Ash"
+}
+
 test "building a road does what trying it showed" {
   var region = two_banks()
   region.run(each(0, 2, 100))
