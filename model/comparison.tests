@@ -79,3 +79,51 @@ test "a shift names what was gained and what was lost, and not what was kept" {
     Ash   100 -> 1200  2 -> 1  village -> town  5 -> 0    +smith, -draper  +Oak, -Fir, -Yew
     """
 }
+
+type Few = Int where 0 <= it <= 2
+
+// What can differ about a town, with few enough values that two towns often share one.
+data Sketch {
+  size: Few,
+  rank: Few,
+  has_shops: [Bool; 2],
+  unserved: [Few; 2],
+  market_town: Few?,
+  is_in_catchment: [Bool; 2],
+}
+
+fn Sketch.town(self) -> Town {
+  Town {
+    ..village("Ash", @size),
+    rank: @rank,
+    shops: [0, 1].filter(at => @has_shops[at]).map(at => Shop { ..baker, service: "{at}" }),
+    unserved: [0, 1]
+      .filter(at => @unserved[at] > 0)
+      .map(at => Shortage { service: "{at}", units: @unserved[at] }),
+    market_town: @market_town.map(at => "{at}"),
+    catchment: [0, 1].filter(at => @is_in_catchment[at]).map(at => "{at}"),
+  }
+}
+
+// The table of a comparison that lists this one shift.
+fn printed(before: Town, after: Town) -> Text {
+  shift = Shift { name: before.name, without_road: before, with_road: after }
+  "{Comparison { without_road: report_of([]), with_road: report_of([]), shifts: [shift] }}"
+}
+
+test "whatever makes a shift can be seen in its row" (sketch: Sketch, other: Sketch) {
+  before = sketch.town()
+  after = each(
+    other,
+    Sketch { ..sketch, size: other.size },
+    Sketch { ..sketch, rank: other.rank },
+    Sketch { ..sketch, has_shops: other.has_shops },
+    Sketch { ..sketch, unserved: other.unserved },
+    Sketch { ..sketch, market_town: other.market_town },
+    Sketch { ..sketch, is_in_catchment: other.is_in_catchment },
+  ).town()
+
+  is_shift = not compare(report_of([before]), report_of([after])).shifts.is_empty()
+  expect is_shift == (printed(before, after) != printed(before, before))
+  expect is_shift == (printed(before, after) != printed(after, after))
+}
