@@ -26,5 +26,6 @@ SPEC.md is a short brief. These are the readings that were chosen.
 - Names are compared exactly, including their case.
 - Settlements of one size share a rank. A tie for market town goes to the larger center.
 - Shifts with the same gain in size are in the order of the report with the road. A change in a shop's trade alone isn't a shift.
+- A printed comparison shows a change in each of its rows. It gives unserved demand as a total, but by service where the total is the same and the services differ.
 - Before the first round, a report shows all demand as unserved. After `add_road`, it describes the old roads until a round is played.
 - A map is refused if its total demand, or the size that all of it would give one center, is over 2^56.

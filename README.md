@@ -35,9 +35,9 @@ Rank  Name  Tier     Size  Unserved  Services  Catchment
 
 Without the road, after 15 rounds (settled): 1200 unserved a round
 With the road, after 33 rounds (settled): 0 unserved a round
-Name  Size         Rank  Tier             Unserved  Services     Catchment
+Name  Size         Rank  Tier             Unserved  Services     Catchment  Market town
 Ash   905 -> 1147  1     village -> town  500 -> 0  +bookbinder  +Oak
-Oak   480          2     village          400 -> 0
+Oak   480          2     village          400 -> 0                          none -> Ash
 Elm   354 -> 352   3     village          300 -> 0
 ```
 

@@ -73,7 +73,7 @@ Comparison is Shown {
     if @shifts.is_empty() { return "{heading}\nNo settlement shifts." }
 
     var rows: List<List<Text>> = [
-      ["Name", "Size", "Rank", "Tier", "Unserved", "Services", "Catchment"],
+      ["Name", "Size", "Rank", "Tier", "Unserved", "Services", "Catchment", "Market town"],
     ]
     for shift in @shifts {
       before = shift.without_road
@@ -83,9 +83,10 @@ Comparison is Shown {
         from_to("{before.size}", "{after.size}"),
         from_to("{before.rank}", "{after.rank}"),
         from_to(before.tier.name, after.tier.name),
-        from_to("{before.unserved_units()}", "{after.unserved_units()}"),
+        unserved_change(before, after),
         gains_and_losses(shift.services_gained(), shift.services_lost()),
         gains_and_losses(shift.catchment_gained(), shift.catchment_lost()),
+        market_town_change(before.market_town, after.market_town),
       ])
     }
 
@@ -95,6 +96,23 @@ Comparison is Shown {
 
 fn from_to(before: Str, after: Str) -> Text {
   if before == after { before } else { "{before} -> {after}" }
+}
+
+// The totals, unless they would hide that one service took the place of another.
+fn unserved_change(before: Town, after: Town) -> Text {
+  if before.unserved != after.unserved and before.unserved_units() == after.unserved_units() {
+    return "{shortages_of(before)} -> {shortages_of(after)}"
+  }
+
+  from_to("{before.unserved_units()}", "{after.unserved_units()}")
+}
+
+fn shortages_of(town: Town) -> Text {
+  town.unserved.map(shortage => "{shortage.service} {shortage.units}").join(", ")
+}
+
+fn market_town_change(before: Text?, after: Text?) -> Text {
+  if before == after { "" } else { "{before else "none"} -> {after else "none"}" }
 }
 
 fn gains_and_losses(gained: [Text], lost: [Text]) -> Text {
