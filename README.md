@@ -94,7 +94,7 @@ These hold for every map, in every call of a `Region` that finishes. The claims 
 | Growth | Each round takes a center toward the size that its last trade supports, and not past it. No settlement is ever smaller than it started. | The size of the step is only tested. |
 | Events | Each event names a shop that opened or closed in that round, and each shop that did has exactly one. An opening has its true expected trade. `run` returns the events of all its rounds, and stops early only if `is_settled`. | Their order within a round, and that a settled region stays as it is, are only tested. |
 | Reports | Each settlement is listed once, largest first, with its own size, rank, tier, shops and unserved demand. A market town is a larger place, and no other larger place gets more of the settlement's visits. A settlement has one if it visits any larger place, and is then in that town's catchment and no other's. | How ties are broken, and that a settlement which visits no larger place has no market town, are only tested. |
-| Roads | `add_road` adds just that road to those that are there, and one that it refuses changes nothing. No call changes your settlements, services or rules. | What `try_road` returns is only tested. It can't change the region, which it only reads. |
+| Roads | `add_road` adds just that road to those that are there, and the region then isn't settled. It refuses a road only for an unknown name, and then changes nothing. No call changes your settlements, services or rules. | What `try_road` returns is only tested. It can't change the region, which it only reads. |
 
 ## What's only tested
 Generated maps are compared round by round with a plain version of the rules, in tests/plain.tests. They have whole and fractional exponents, and cover both of `try_road`'s futures and the shifts between them. Shares and their ties are also compared with exact whole-number ones, in tests/ties.tests. Besides the table's last column, these are only tested:

@@ -250,6 +250,11 @@ pub fn Region.add_road(edit self, road: Road) fails Problem {
   claim if fails { identical(self, old self) } else { @land.roads == old @land.roads + [road] }
   claim identical(@markets, old @markets) and @sizes == old @sizes and @round == old @round
 
+  // Any road between two of the settlements is built, and the next `run` plays on with it.
+  claim succeeds
+    == [road.from, road.to].all(name => @land.settlements.any(each => each.name == name))
+  claim if succeeds { not @is_settled }
+
   @land.add_road(road)
   @is_settled = false
 }
