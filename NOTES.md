@@ -6,6 +6,10 @@ SPEC.md is a short brief. These are the readings that were chosen.
 - **What is "expected trade"?** The whole units that the shop would get in this round, beside the rivals that are open when it decides. One that opens later in the round may still take some.
 - **Must a shop close once its rounds are up?** The spec says "only after". It closes unless it now expects to meet its threshold, as when a rival has just closed.
 - **Does a center's growth add to its demand?** No. Demand is what the user supplied, and size only draws customers.
+- **Should odd units be spread over settlements?** Each settlement rounds its own shares, so the rounding adds up where demands are small. 100 hamlets that each want one unit, between towns of 510 and 490, send all 100 to the larger. The alternative is to carry remainders from one round or settlement to the next.
+- **Can a larger center take a service from a smaller one?** Only if it expects the threshold beside it. So a village keeps the only bookbinder when a road joins it to a town twice its size. The alternative is to let the town count on its rival closing.
+- **Can a market town be smaller than its customers' homes?** No. A village with the only shop for two larger neighbors has them in its shop's catchment, but not in its own. The alternative is the most visited place of any size, which is no longer a hierarchy.
+- **How large a map has to be quick without ranges?** Expected trade is exact to the unit, which takes minutes for 1,600 settlements that can all reach each other. The alternatives are to estimate it, or to require a range.
 
 ## Rules that always hold
 1. Every whole unit of demand goes to one center or is recorded as unserved. None is lost, made up or counted twice.

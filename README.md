@@ -78,9 +78,9 @@ A center's pull is `size^size_exponent / (local_trip_cost + cheapest cost by roa
 | `growth_percent` | 25 | How much of the gap to its supported size a center closes in a round. |
 | `town_size`, `city_size` | 1,000 and 5,000 | The sizes at which those tiers begin. |
 
-The same inputs always give the same history. A few maps never settle, as when an odd unit goes back and forth between two centers.
+The same inputs always give the same history. A few maps never settle: an odd unit may go back and forth between two centers, or a shop at the edge of its threshold may keep opening and closing.
 
-Time and memory grow with the pairs of settlements that are within range of each other, so give services a range on a large map. On one core, the countryside example takes about 2.5 s for 2,500 villages, and 17 s and 110 MB for 10,000.
+**Give every service a range on a map of more than a few hundred settlements.** Memory grows with the pairs of settlements that are within range of each other, and a round's time with those pairs times the shops that each settlement can reach. With no ranges, that's the cube of the number of settlements: 100 rounds of four services take about 3 s for 400, and nearly 4 minutes for 1,600. The countryside example has ranges, and takes about 2.5 s for 2,500 villages, and 17 s and 110 MB for 10,000. These times are for one core.
 
 ## What's proved
 These hold for every map, in every call of a `Region` that finishes. The claims are in markettowns.stet.
@@ -100,7 +100,7 @@ These hold for every map, in every call of a `Region` that finishes. The claims 
 Generated maps are compared round by round with a plain version of the rules, in tests/plain.tests. They have whole and fractional exponents, and cover both of `try_road`'s futures and the shifts between them. Shares and their ties are also compared with exact whole-number ones, in tests/ties.tests. Besides the table's last column, these are only tested:
 - That a center which is at least as large and as near never gets fewer visits, apart from the odd unit in a tie.
 - That the quick bound which rules out hopeless openings is never too low.
-- Which inputs `Region.new` accepts, and the text that's printed.
+- Which inputs `Region.new` accepts, the text that's printed, and the methods that read a report or a shift, such as `town` and `unserved`.
 - That calls finish, apart from the search for routes, and that they don't panic. The tests include the largest amounts, a center of size 2^56, and a map of 2,500 settlements.
 
 Indexes and arithmetic that the compiler can't prove safe are checked at run time. Shares are worked out in floats, so each division also checks that rounding them down leaves from none to one unit a shop to hand out. The proof about demand rests on that check.
