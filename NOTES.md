@@ -1,30 +1,31 @@
 # Notes
 
 ## Open questions about the spec
-SPEC.md is a short brief. These are the readings that were chosen.
-- **What is "reachable"?** Joined by roads, at a total cost within the service's range if it has one.
-- **What is "expected trade"?** The whole units that the shop would get in this round, beside the rivals that are open when it decides. One that opens later in the round may still take some.
-- **Must a shop close once its rounds are up?** The spec says "only after". It closes unless it now expects to meet its threshold, as when a rival has just closed.
-- **Does a center's growth add to its demand?** No. Demand is what the user supplied, and size only draws customers.
-- **Should odd units be spread over settlements?** Each settlement rounds its own shares, so the rounding adds up where demands are small. 100 hamlets that each want one unit, between towns of 510 and 490, send all 100 to the larger. The alternative is to carry remainders from one round or settlement to the next.
-- **Can a larger center take a service from a smaller one?** Only if it expects the threshold beside it. So a village keeps the only bookbinder when a road joins it to a town twice its size. The alternative is to let the town count on its rival closing.
-- **Can a market town be smaller than its customers' homes?** No. A village with the only shop for two larger neighbors has them in its shop's catchment, but not in its own. The alternative is the most visited place of any size, which is no longer a hierarchy.
-- **How large a map has to be quick without ranges?** Expected trade is exact to the unit, which takes minutes for 1,600 settlements that can all reach each other. The alternatives are to estimate it, or to require a range.
+- **Should `people_per_100_trade` still limit a map that has movers?** It plays no part in their growth, but the ticket's limit says "also refuse", so the older refusals stay. A map whose whole demand would support over 2^56 people is refused, though with movers nobody would be added. Setting the field to 0 avoids that.
+- **May the text of `too_much_demand` change?** It speaks of 2^56, which doesn't describe the movers' limit of 2^32 - 1. It's left alone, since text without the rule has to stay as it is. The alternative is a `Problem` of its own.
 
 ## Rules that always hold
-1. Every whole unit of demand goes to one center or is recorded as unserved. None is lost, made up or counted twice.
+1. Every whole unit of a round's demand goes to one reachable center or is recorded as unserved. None is lost, made up or counted twice.
 2. Customers only visit an open shop that they can reach, and go unserved only if there is none.
 3. A service opens only when its expected trade meets its threshold.
 4. A service closes only after falling short for its stated number of rounds in a row.
 5. Of two centers, one that is at least as large and as near gets at least as many visits, apart from the odd unit in a tie.
-6. A center grows only on its trade, and never shrinks below the size that it started with.
-7. Trying a road changes nothing, and the differences that it shows come from the road alone.
+6. Without movers, a center grows only on its trade, and never shrinks below the size that it started with.
+7. With movers, a settlement gains people only after a round in which it had trade, and never has fewer than those who stay for good.
+8. With movers, nobody is made or lost: each district always has exactly the people that its settlements started with.
+9. Trying a road changes nothing, and the differences that it shows come from the road alone.
 
 ## Other rules that a user would notice
+- A shop is reachable if roads lead to it, at a total cost within the service's range if it has one.
+- Expected trade is the whole units that the shop would get in this round, beside the rivals that are open when it decides. One that opens later in the round may still take some. It's exact to the unit, however long that takes on a map without ranges.
+- A shop whose rounds are up closes unless it now expects to meet its threshold, as when a rival has just closed.
+- Without movers, a center's growth doesn't add to its demand. Size only draws customers.
+- Each settlement rounds its own shares, and no remainder is carried to another round or settlement.
+- A market town is always larger than its customers' homes. A village with the only shop for two larger neighbors has them in its shop's catchment, but not in its own.
 - Ties follow the order in which settlements were given. Of two centers of one size, the earlier decides to open first and to close last. Of two that are owed the same fraction of a unit, the earlier gets the odd one.
 - Shares are rounded by largest remainder, so a settlement with one unit of demand always takes it to the strongest pull. Remainders count as equal if they're within one part in 2^48 of the settlement's largest share.
 - A shop that closes can't reopen until the next round. One that's spared keeps its count of short rounds until it has a good one.
-- A shop that needs most of the trade around it keeps out even a larger rival, since neither could expect the threshold beside the other.
+- A shop that needs most of the trade around it keeps out even a larger rival, since neither could expect the threshold beside the other. So a village keeps the only bookbinder when a road joins it to a town twice its size.
 - A threshold of 0 opens the service everywhere.
 - Roads run both ways. A road may cost 0, repeat another or lead back to its start, and only the cheapest route counts.
 - Names are compared exactly, including their case.
@@ -33,3 +34,14 @@ SPEC.md is a short brief. These are the readings that were chosen.
 - A printed comparison shows a change in each of its rows. It gives unserved demand as a total, but by service where the total is the same and the services differ.
 - Before the first round, a report shows all demand as unserved. After `add_road`, it describes the old roads until a round is played.
 - A map is refused if its total demand, or the size that all of it would give one center, is over 2^56.
+
+With movers, which is an optional percentage from 0 to 99:
+- That percentage of each settlement's starting size, rounded down, are movers. The rest stay for good.
+- A district is all the settlements that roads join, at any cost, whatever the services' ranges. A new road counts from the next round.
+- Moving replaces growth. A settlement's due is its share of its district's movers, by the last round's trade in all services. One with more movers than that loses the growth percentage of the excess, rounded up, and those who left are shared by how many each settlement lacks. Nobody moves in a district that had no trade.
+- Both sharings are by largest remainder, and exact at any size. A tie goes to the settlement that was given earlier.
+- A region isn't settled while anyone would move.
+- After the moving, a settlement's demand is the given demand times its size over its starting size, to the nearest unit, a half up. The whole round uses that demand.
+- A map is also refused if a settlement's demand for a service would pass 2^32 - 1 with every mover on the map living there, whether or not roads lead there.
+- A report gives each settlement's gain or loss since the start, its demand in the latest round, and the people who moved in that round. A comparison gives the sum of its shifts' gains in size. Without the rule, these counts are 0 even where centers grow.
+- The column "Moved" and the line "People moved by the road" are printed whenever the rule is set, even at 0 percent or with no shifts, and never without it.
