@@ -1,5 +1,6 @@
-// Checks the settlements and roads, numbers them, and finds the trips between them.
+// Checks the settlements and roads, numbers them, and finds their districts and trips.
 
+import ./districts
 import ./growth
 import ./inputs { Problem, Road, Rules, Service, Settlement }
 import ./routes { Link, Route, is_in_range }
@@ -13,6 +14,7 @@ pub type Land {
   numbers: Map<Text, Size>,
   links: List<Link>,
   range: Size?,
+  pub readonly districts: List<List<Size>>,
 
   // This is by far the largest part, so copies of a Land share it.
   pub readonly travel: Frozen<Travel>,
@@ -80,7 +82,16 @@ pub fn Land.new(settlements: [Settlement], roads: [Road], services: [Service], r
   links = roads.map(road => link_for(road, numbers))
   range = longest_range(services)
   travel = find_trips(settlements.size, links, range, rules)
-  Land { settlements, rules, roads: proof_only(roads), numbers, links, range, travel }
+  Land {
+    settlements,
+    rules,
+    roads: proof_only(roads),
+    numbers,
+    links,
+    range,
+    districts: districts.find(settlements.size, links),
+    travel,
+  }
 }
 
 pub fn Land.add_road(edit self, road: Road) fails Problem {
@@ -93,6 +104,7 @@ pub fn Land.add_road(edit self, road: Road) fails Problem {
 
   @links.push(link_for(road, @numbers))
   @roads = proof_only(@roads + [road])
+  @districts = districts.find(@settlements.size, @links)
   @travel = find_trips(@settlements.size, @links, @range, @rules)
 }
 

@@ -36,3 +36,10 @@ test "trips are found as far as the longest range" {
     Land.new(settlements, roads, [Service { name: "smith", threshold: 1, range }, baker], Rules {})
   expect land.travel.trips_to(0, none).size == trips
 }
+
+test "a new road joins two districts, even beyond every range" {
+  var land = Land.new([hamlet("Ash"), hamlet("Elm"), hamlet("Oak")], [], [baker], Rules {})
+  expect land.districts == [[0], [1], [2]]
+  land.add_road(Road { from: "Oak", to: "Ash", cost: 40 })
+  expect land.districts == [[0, 2], [1]]
+}
