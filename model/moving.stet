@@ -1,0 +1,32 @@
+// How people move to where the trade is, within one district.
+
+import decimal
+import ./growth
+import ./inputs { Percent }
+
+// The movers that each of a district's settlements has after one round of moving, given those that
+// it has now and its trade in the last round.
+pub fn next_movers(movers: [Size], trade: [Int], percent: Percent) -> List<Size> {
+  require trade.size == movers.size
+
+  if trade.all(units => units == 0) { return movers }
+  dues = share_out(movers.sum(), trade)
+
+  kept = List.filled_by(movers.size, at => {
+    growth.next_size(movers[at], min(movers[at], dues[at]), percent)
+  })
+
+  leaving = movers.sum() - kept.sum()
+  if leaving == 0 { return movers }
+
+  lacks = List.filled_by(movers.size, at => max(dues[at] - movers[at], 0))
+  arrivals = share_out(leaving, lacks)
+  List.filled_by(movers.size, at => Size(kept[at] + arrivals[at]))
+}
+
+// Shares by largest remainder, and gives a tie to the earlier. Unlike the shares of visits, these
+// are worked out in whole numbers, so they're exact at any size.
+fn share_out(people: Size, weights: [Int]) -> List<Size> {
+  shares = decimal.split_by_weights(people, weights) else panic("some weight is positive")
+  shares.map(share => Size(share))
+}

@@ -1,0 +1,63 @@
+test "a settlement loses a part of its excess, rounded up" {
+  expect next_movers([400, 100], [1_000, 0], 25) == [425, 75]
+  expect next_movers([425, 75], [1_000, 0], 25) == [444, 56]
+  expect next_movers([499, 1], [1_000, 0], 1) == [500, 0]
+  expect next_movers([400, 100], [1, 1], 100) == [250, 250]
+}
+
+test "those who left are shared by what each settlement lacks, and not by its trade" {
+  // The dues are 0, 160 and 40.
+  expect next_movers([40, 150, 10], [0, 80, 20], 50) == [20, 155, 25]
+}
+
+test "nobody moves if there was no trade, or if each settlement has its due" {
+  expect next_movers([400, 100], each([0, 0], [8, 2]), 25) == [400, 100]
+  expect next_movers([0, 0], [5, 0], 25) == [0, 0]
+}
+
+test "a tie goes to the earlier settlement, in both sharings" {
+  expect next_movers([0, 0, 5], [1, 1, 0], 100) == [3, 2, 0]
+  expect next_movers([0, 0, 4], [1, 1, 0], 25) == [1, 0, 3]
+}
+
+test "shares are exact beyond what a float or a 64-bit product holds" {
+  half = 1 << 55
+  expect next_movers([1, 0], [half - 1, half], 100) == [0, 1]
+  expect next_movers([0, 0, half + 1], [half - 1, half, 0], 100) == [half / 2, half / 2 + 1, 0]
+  expect next_movers([0, 0, 2 * half - 1], [half - 1, half, 0], 1)
+    == [360_287_970_189_640, 360_287_970_189_640, 2 * half - 1 - 720_575_940_379_280]
+}
+
+// The shares of `people`, from products that an i128 holds whole.
+fn exact_shares(people: Int, weights: [Int]) -> List<Int> {
+  whole = i128(weights.sum())
+  if whole == 0 { return weights }
+
+  products = weights.map(weight => i128(people) * i128(weight))
+  var shares = products.map(product => Int(product / whole))
+  neediest_first = List.filled_by(weights.size, at => at).sorted_by(at => -(products[at] % whole))
+  for at in neediest_first[..people - shares.sum()] { shares[at] += 1 }
+  shares
+}
+
+test "moving follows the rule to the person, for large numbers too" (
+  places: List<(u32, u32)>,
+  percent: Percent,
+) {
+  movers = places.map(place => Size(place.0))
+  scale = each(1, 1_000_003)
+  trade = places.map(place => Int(place.1) * scale)
+  if trade.sum() == 0 { return }
+
+  dues = exact_shares(movers.sum(), trade)
+  gaps = List.filled_by(places.size, at => dues[at] - movers[at])
+  losses = gaps.map(gap => (max(-gap, 0) * percent + 99) / 100)
+  gains = exact_shares(losses.sum(), gaps.map(gap => max(gap, 0)))
+  next = next_movers(movers, trade, percent)
+  expect next == List.filled_by(places.size, at => Size(movers[at] - losses[at] + gains[at]))
+
+  // Nobody moves on past the due, which would have people going back and forth.
+  for at, due in dues {
+    expect min(movers[at], due) <= next[at] <= max(movers[at], due)
+  }
+}
