@@ -8,11 +8,13 @@ import ./model/growth
 import ./model/inputs
 import ./model/land { Land, are_distinct }
 import ./model/market { Market }
+import ./model/moving
 import ./model/news { are_about_different_shops, events_in, is_true_of, tells_changes }
 import ./model/report
 import ./model/travel { covers }
 
 pub type Percent = inputs.Percent
+pub type MoverPercent = inputs.MoverPercent
 
 pub type Exponent = inputs.Exponent
 
@@ -48,8 +50,8 @@ pub type Region {
   pub readonly is_settled: Bool = false,
 }
   claim @sizes.size == @land.settlements.size
-  // No settlement is ever smaller than it started.
-  claim every at, size in @sizes { size >= @land.settlements[at].size }
+  // A settlement never has fewer than those who stay for good, which without movers is everyone.
+  claim every at, size in @sizes { size >= @land.settlements[at].stayers(@land.rules) }
   // Each service is played with the demand that each settlement has for that service.
   claim every market in @markets { is_for(market, @land) }
   claim are_distinct(@markets.map(market => market.service.name))
@@ -122,13 +124,14 @@ pub fn Region.new(
   Region { land, sizes: settlements.map(settlement => Size(settlement.size)), markets }
 }
 
-// Plays one round. Centers grow or shrink on the last round's trade, then services close and open,
-// and then customers make their visits.
+// Plays one round. Centers grow or shrink on the last round's trade, or people move to it. Then
+// services close and open, and then customers make their visits.
 pub fn Region.play_round(edit self) -> ignorable List<Event> {
   claim @round == old @round + 1 and identical(@land, old @land)
 
-  // A center only grows or shrinks toward the size that its last round's trade supports.
-  claim (old self).may_grow_to(@sizes)
+  // Without movers, a center only grows or shrinks toward the size that its last round's trade
+  // supports.
+  claim if not @land.rules.has_movers() { (old self).may_grow_to(@sizes) }
 
   // Every service plays one round by the rules, at the centers' new sizes.
   claim @markets.size == old @markets.size
@@ -290,12 +293,14 @@ spec fn Region.may_grow_to(self, sizes: [Size]) -> Bool {
 
 fn Region.next_sizes(self) -> List<Size> {
   claim result.size == @sizes.size
-  claim every at, size in result { size >= @land.settlements[at].size }
-  claim @may_grow_to(result)
+  claim every at, size in result { size >= @land.settlements[at].stayers(@land.rules) }
+  claim if not @land.rules.has_movers() { @may_grow_to(result) }
+
+  trade = List.filled_by(@sizes.size, center => @markets.sum(market => Int(market.trade[center])))
+  if @land.rules.has_movers() { return moving.next_sizes(@land, @sizes, trade) }
 
   List.filled_by(@sizes.size, center => {
-    trade = @markets.sum(market => Int(market.trade[center]))
-    supported = growth.supported_size(@land.settlements[center].size, trade, @land.rules)
+    supported = growth.supported_size(@land.settlements[center].size, trade[center], @land.rules)
       else panic("Land.new checked that any center could take all the trade")
     growth.next_size(@sizes[center], supported, @land.rules.growth_percent)
   })

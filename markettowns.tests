@@ -233,6 +233,7 @@ test "the defaults are those in the README" {
     growth_percent: 25,
     town_size: 1_000,
     city_size: 5_000,
+    mover_percent: none,
   }
 }
 

@@ -9,10 +9,13 @@ pub type Exponent = F64 where 0.0 <= it <= 10.0
 
 pub type Percent = Int where 1 <= it <= 100
 
+// It stops short of 100, so that someone stays in every settlement.
+pub type MoverPercent = Int where 0 <= it <= 99
+
 pub data Settlement {
   name: Text,
 
-  // The people who live there without any trade. It starts at this size, and is never smaller.
+  // The people that it starts with. It's never smaller, unless some are free to move.
   size: PositiveAmount,
 
   // The units that it wants of each service in each round, apart from those named below.
@@ -25,6 +28,11 @@ pub fn Settlement.demand_for(self, service: Str) -> Amount {
     == if @demand_by_service.has(service) { @demand_by_service[service] } else { @demand }
 
   @demand_by_service.get(service) else @demand
+}
+
+// The people who stay for good, which is all of them unless the rules have movers.
+pub fn Settlement.stayers(self, rules: Rules) -> PositiveAmount {
+  @size - @size * (rules.mover_percent else 0) / 100
 }
 
 // A road costs the same in both directions, in any unit that you like.
@@ -53,13 +61,20 @@ pub data Rules {
   // The people that a center can add to its starting size for each 100 units of trade in a round.
   people_per_100_trade: Amount = 20,
 
-  // How much of the gap to the size that its trade supports a center closes in each round.
+  // How much of the gap to the size that its trade supports a center closes in each round. With
+  // movers, it's how much of a settlement's excess leaves.
   growth_percent: Percent = 25,
 
   // The sizes at which a village becomes a town, and a town a city.
   town_size: Size = 1_000,
   city_size: Size = 5_000,
+
+  // How much of each settlement's starting size is free to move. With this, sizes change only by
+  // moving, and `people_per_100_trade` plays no part in growth.
+  mover_percent: MoverPercent? = none,
 }
+
+pub fn Rules.has_movers(self) -> Bool { @mover_percent is not none }
 
 // Why an input was refused.
 pub type Problem =

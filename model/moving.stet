@@ -1,12 +1,30 @@
-// How people move to where the trade is, within one district.
+// How people move to where the trade is, within each district.
 
 import decimal
 import ./growth
 import ./inputs { Percent }
+import ./land { Land }
+
+// Every settlement's size after one round of moving. `trade` is its trade in the last round.
+pub fn next_sizes(land: Land, sizes: [Size], trade: [Int]) -> List<Size> {
+  var next = copy sizes
+  for district in land.districts {
+    stayers = district.map(member => land.settlements[member].stayers(land.rules))
+    movers = next_movers(
+      List.filled_by(district.size, at => Size(next[district[at]] - stayers[at])),
+      district.map(member => trade[member]),
+      land.rules.growth_percent,
+    )
+
+    for at, member in district { next[member] = stayers[at] + movers[at] }
+  }
+
+  next
+}
 
 // The movers that each of a district's settlements has after one round of moving, given those that
 // it has now and its trade in the last round.
-pub fn next_movers(movers: [Size], trade: [Int], percent: Percent) -> List<Size> {
+fn next_movers(movers: [Size], trade: [Int], percent: Percent) -> List<Size> {
   require trade.size == movers.size
 
   if trade.all(units => units == 0) { return movers }

@@ -1,0 +1,96 @@
+// Follows small maps whose people are free to move, as a user would see them.
+
+import markettowns { Region, Report, Road, Rules, Service, Settlement }
+
+const half_move = Rules { mover_percent: 50 }
+const baker = Service { name: "baker", threshold: 600 }
+
+fn place(name: Str, size: Int) -> Settlement { Settlement { name, size, demand: size } }
+
+const ash_to_elm = Road { from: "Ash", to: "Elm", cost: 3 }
+
+fn pair(services: [Service], rules: Rules = half_move) -> Region {
+  Region.new([place("Ash", 800), place("Elm", 200)], [ash_to_elm], services, rules)
+}
+
+// The sizes, in order of name.
+fn sizes(report: Report) -> List<Size> {
+  report.towns.sorted_by(town => town.name).map(town => town.size)
+}
+
+fn play(edit region: Region) -> List<Text> { region.play_round().map(event => "{event}") }
+
+fn play_for_sizes(edit region: Region) -> List<Size> {
+  region.play_round()
+  sizes(region.report())
+}
+
+fn settle(edit region: Region) -> Report {
+  region.run(100)
+  expect region.is_settled
+  region.report()
+}
+
+test "a village feeds a town" {
+  var region = pair([baker], Rules { ..half_move, people_per_100_trade: each(0, 20, 5_000) })
+  expect play(edit region) == ["round 1: Ash's baker opens, expecting 1000"]
+  expect sizes(region.report()) == [800, 200]
+  expect play_for_sizes(edit region) == [825, 175]
+  expect play_for_sizes(edit region) == [844, 156]
+
+  report = settle(edit region)
+  expect report.round == 15 and sizes(report) == [900, 100]
+}
+
+// Oak has no road, and the baker's range is too short for any that it might get.
+fn pair_and_oak() -> Region {
+  settlements = [place("Ash", 800), place("Elm", 200), place("Oak", 300)]
+  Region.new(settlements, [ash_to_elm], [Service { ..baker, range: 5 }], half_move)
+}
+
+const elm_to_oak = Road { from: "Elm", to: "Oak", cost: 40 }
+
+test "a road that's built joins two districts from the next round" {
+  var region = pair_and_oak()
+  report = settle(edit region)
+  expect report.round == 15 and sizes(report) == [900, 100, 300]
+
+  region.add_road(elm_to_oak)
+  expect sizes(region.report()) == [900, 100, 300]
+  expect play_for_sizes(edit region) == [938, 100, 262] and region.round == 16
+}
+
+test "ties go to the settlement that was given earlier" {
+  settlements = [place("Ash", 100), place("Elm", 100), place("Oak", 10)]
+  roads = each(["Ash", "Elm"], ["Elm", "Ash"]).map(to => Road { from: "Oak", to, cost: 5 })
+  services = [Service { name: "baker", threshold: 50, range: 0 }]
+  var region = Region.new(settlements, roads, services, half_move)
+  region.play_round()
+  for expected in [[101, 101, 8], [102, 101, 7], [103, 101, 6], [103, 102, 5]] {
+    expect not region.is_settled
+    expect play_for_sizes(edit region) == expected.map(size => Size(size))
+  }
+
+  expect region.is_settled
+}
+
+// The round after which the pair and a hamlet are settled, and their sizes.
+fn settled_with(mover_percent: Int) -> (Size, List<Size>) {
+  settlements = [place("Ash", 800), place("Elm", 200), place("Oak", 1)]
+  roads = [ash_to_elm, Road { from: "Oak", to: "Ash", cost: 3 }]
+  var region = Region.new(settlements, roads, [baker], Rules { mover_percent })
+  report = settle(edit region)
+  (report.round, sizes(report))
+}
+
+test settled_with {
+  99 => (17, [998, 2, 1])
+  0  => (2, [800, 200, 1])
+}
+
+test "a map with no settlements, or no services, settles at once" {
+  var region = each(Region.new([], [], [baker], half_move), pair([]))
+  before = region.report()
+  after = settle(edit region)
+  expect after.round == 1 and after.towns == before.towns
+}
