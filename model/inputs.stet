@@ -18,7 +18,8 @@ pub data Settlement {
   // The people that it starts with. It's never smaller, unless some are free to move.
   size: PositiveAmount,
 
-  // The units that it wants of each service in each round, apart from those named below.
+  // The units that it wants of each service in each round, apart from those named below. With
+  // movers, this is at its starting size.
   demand: Amount,
   demand_by_service: Map<Text, Amount> = Map(),
 }
@@ -28,6 +29,13 @@ pub fn Settlement.demand_for(self, service: Str) -> Amount {
     == if @demand_by_service.has(service) { @demand_by_service[service] } else { @demand }
 
   @demand_by_service.get(service) else @demand
+}
+
+// Its demand for a service when it has this many people. It's none if that's too large to count.
+pub fn Settlement.demand_at(self, size: Size, service: Str, rules: Rules) -> Amount? {
+  given = @demand_for(service)
+  if not rules.has_movers() { return given }
+  Amount.of(try given.mul_div(size, @size, :half_up))
 }
 
 // The people who stay for good, which is all of them unless the rules have movers.

@@ -78,6 +78,7 @@ pub fn Land.new(settlements: [Settlement], roads: [Road], services: [Service], r
   numbers = number_settlements(settlements)
   check_service_names(settlements, services)
   check_total_demand(settlements, services, rules)
+  check_demand_of_movers(settlements, services, rules)
 
   links = roads.map(road => link_for(road, numbers))
   range = longest_range(services)
@@ -157,6 +158,18 @@ fn check_total_demand(settlements: [Settlement], services: [Service], rules: Rul
 
   if settlements.any(settlement => growth.supported_size(settlement.size, total, rules) is none) {
     fail :too_much_demand
+  }
+}
+
+// Each settlement has to be able to hold every mover on the map, since roads may be added later.
+fn check_demand_of_movers(settlements: [Settlement], services: [Service], rules: Rules)
+    fails Problem {
+  movers = settlements.sum(settlement => settlement.size - settlement.stayers(rules))
+  for settlement in settlements {
+    largest = settlement.stayers(rules) + movers
+    if services.any(service => settlement.demand_at(largest, service.name, rules) is none) {
+      fail :too_much_demand
+    }
   }
 }
 

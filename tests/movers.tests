@@ -1,6 +1,6 @@
 // Follows small maps whose people are free to move, as a user would see them.
 
-import markettowns { Region, Report, Road, Rules, Service, Settlement }
+import markettowns { Amount, Region, Report, Road, Rules, Service, Settlement }
 
 const half_move = Rules { mover_percent: 50 }
 const baker = Service { name: "baker", threshold: 600 }
@@ -93,4 +93,37 @@ test "a map with no settlements, or no services, settles at once" {
   before = region.report()
   after = settle(edit region)
   expect after.round == 1 and after.towns == before.towns
+}
+
+// Ash would have three people if both of Elm's movers lived there.
+fn crowded(ash: Settlement, rules: Rules = half_move) -> Region {
+  Region.new([ash, Settlement { name: "Elm", size: 4, demand: 0 }], [], [baker], rules)
+}
+
+test "a map is refused if all its movers could take one demand past 2^32 - 1" {
+  fits = Settlement { name: "Ash", size: 1, demand: 1_431_655_765 }
+  too_much = Settlement { ..fits, demand: 1_431_655_766 }
+  expect crowded(fits) succeeds
+  expect crowded(too_much) fails :too_much_demand
+  expect crowded(each(fits, too_much), Rules {}) succeeds
+}
+
+test "the limit is on the demand for each service, and not on a default that none uses" {
+  ash = Settlement { name: "Ash", size: 1, demand: 0xffff_ffff }
+  expect crowded(Settlement { ..ash, demand_by_service: Map.of_pairs([("baker", 1)]) }) succeeds
+
+  demand_by_service: Map<Text, Amount> = Map.of_pairs([("baker", 1_431_655_766)])
+  expect crowded(Settlement { ..ash, demand: 0, demand_by_service }) fails :too_much_demand
+}
+
+test "the limit counts a settlement's own movers once, and is on the rounded demand" {
+  // These would grow by 2/11 and 2/12, to 2^32 - 1 and 3/11, and to 2^32 - 1 and a half.
+  expect crowded(Settlement { name: "Ash", size: 11, demand: 3_634_203_096 }) succeeds
+  expect crowded(Settlement { name: "Ash", size: 12, demand: 3_681_400_539 }) fails :too_much_demand
+}
+
+test "a demand that would pass 2^63 is refused too" {
+  ash = Settlement { name: "Ash", size: 1, demand: 0xffff_ffff }
+  elm = Settlement { name: "Elm", size: 0xffff_ffff, demand: 0 }
+  expect Region.new([ash, elm], [], [baker], Rules { mover_percent: 99 }) fails :too_much_demand
 }
