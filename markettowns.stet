@@ -52,8 +52,8 @@ pub type Region {
   claim @sizes.size == @land.settlements.size
   // A settlement never has fewer than those who stay for good, which without movers is everyone.
   claim every at, size in @sizes { size >= @land.settlements[at].stayers(@land.rules) }
-  // Each service is played with the demand that each settlement has for that service.
-  claim every market in @markets { is_for(market, @land) }
+  // Each service is played with the demand that each settlement has for it, at its present size.
+  claim every market in @markets { is_for(market, @land, @sizes) }
   claim are_distinct(@markets.map(market => market.service.name))
   // No call changes the settlements, services or rules that the user gave.
   claim every pub method {
@@ -73,11 +73,12 @@ spec fn Region.has_inputs(
     and identical(@land.rules, rules)
 }
 
-spec fn is_for(market: Market, land: Land) -> Bool {
+spec fn is_for(market: Market, land: Land, sizes: [Size]) -> Bool {
   market.demand.size == land.settlements.size
+    and sizes.size == land.settlements.size
     and covers(land.travel.range, market.service.range)
     and every at, settlement in land.settlements {
-      market.demand[at] == settlement.demand_for(market.service.name)
+      market.demand[at] == settlement.wants(sizes[at], market.service.name, land.rules)
     }
 }
 
@@ -176,7 +177,8 @@ pub fn Region.play_round(edit self) -> ignorable List<Event> {
       tells_changes(events, @markets[done], (old @markets)[done], @land.settlements)
     }
 
-    turnover = market.play_round(@land.travel, attraction, largest_first)
+    demand = @land.demand_at(@sizes, market.service.name)
+    turnover = market.play_round(demand, @land.travel, attraction, largest_first)
     latest = events_in(turnover, @round, market.service, @land.settlements)
     proof news.events_are_true(latest, market, (old @markets)[at], @land, attraction, @round)
     prove every event in events { event.service != market.service.name }
@@ -184,7 +186,7 @@ pub fn Region.play_round(edit self) -> ignorable List<Event> {
   }
 
   prove every at, market in @markets { is_served_by_road(market, @land) } by {
-    served_by_road(market, (old @markets)[at], @land, attraction)
+    served_by_road(market, (old @markets)[at], @land, @sizes, attraction)
   }
 
   is_any_short = @markets.any(market => market.short_rounds.any(rounds => rounds > 0))
@@ -227,11 +229,11 @@ pub fn Region.report(self) -> Report {
 
   claim result.towns.sorted((a, b) => a.size > b.size)
 
-  // Every unit of demand is in one shop's catchment, or is shown as unserved.
+  // Every unit of the round's demand is in one shop's catchment, or is shown as unserved.
   claim every service in @services() {
-    every settlement in @land.settlements {
+    every at, settlement in @land.settlements {
       report.units_accounted(result.towns, settlement.name, service.name)
-        == settlement.demand_for(service.name)
+        == settlement.wants(@sizes[at], service.name, @land.rules)
     }
   }
 
@@ -306,8 +308,14 @@ fn Region.next_sizes(self) -> List<Size> {
   })
 }
 
-proof fn served_by_road(market: Market, before: Market, land: Land, attraction: [F64]) {
-  require is_for(before, land), market.follows(before, land.travel, attraction)
+proof fn served_by_road(
+  market: Market,
+  before: Market,
+  land: Land,
+  sizes: [Size],
+  attraction: [F64],
+) {
+  require is_for(market, land, sizes), market.follows(before, land.travel, attraction)
   claim is_served_by_road(market, land)
 
   prove every origin in 0..market.demand.size {

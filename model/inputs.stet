@@ -31,8 +31,17 @@ pub fn Settlement.demand_for(self, service: Str) -> Amount {
   @demand_by_service.get(service) else @demand
 }
 
+// The demand that was given. With movers, it's in proportion to size, and a half rounds up.
+pub spec fn Settlement.wants(self, size: Int, service: Str, rules: Rules) -> Int {
+  given = @demand_for(service)
+  if rules.has_movers() { (2 * given * size + @size) / (2 * @size) } else { given }
+}
+
 // Its demand for a service when it has this many people. It's none if that's too large to count.
 pub fn Settlement.demand_at(self, size: Size, service: Str, rules: Rules) -> Amount? {
+  claim if result is some(units) { units == @wants(size, service, rules) }
+  claim (result is none) == (@wants(size, service, rules) > 0xffff_ffff)
+
   given = @demand_for(service)
   if not rules.has_movers() { return given }
   Amount.of(try given.mul_div(size, @size, :half_up))

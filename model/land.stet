@@ -2,7 +2,7 @@
 
 import ./districts
 import ./growth
-import ./inputs { Problem, Road, Rules, Service, Settlement }
+import ./inputs { Amount, Problem, Road, Rules, Service, Settlement }
 import ./routes { Link, Route, is_in_range }
 import ./travel { Travel, covers }
 
@@ -107,6 +107,14 @@ pub fn Land.add_road(edit self, road: Road) fails Problem {
   @roads = proof_only(@roads + [road])
   @districts = districts.find(@settlements.size, @links)
   @travel = find_trips(@settlements.size, @links, @range, @rules)
+}
+
+// Each settlement's demand for a service, at these sizes.
+pub fn Land.demand_at(self, sizes: [Size], service: Str) -> List<Amount> {
+  List.filled_by(@settlements.size, at => {
+    @settlements[at].demand_at(sizes[at], service, @rules)
+      else panic("Land.new checked that any settlement could hold all the movers")
+  })
 }
 
 fn find_trips(count: Size, links: [Link], range: Size?, rules: Rules) -> Frozen<Travel> {

@@ -35,9 +35,9 @@ pub spec fn units_spent_at(spending: [Spending], center: Int) -> Int {
   spending.sum(each => units_to(each.visits, center))
 }
 
-// Whether one round leads from `before` to this market, by the rules.
+// Whether one round with this market's demand leads from `before` to it, by the rules.
 pub spec fn Market.follows(self, before: Market, travel: Travel, attraction: [F64]) -> Bool {
-  if not identical(@service, before.service) or @demand != before.demand { return false }
+  if not identical(@service, before.service) or @demand.size != before.demand.size { return false }
   if travel.trips.size != @demand.size or attraction.size != @demand.size { return false }
 
   conditions = Conditions { travel, range: @service.range, demand: @demand, attraction }
@@ -78,21 +78,24 @@ pub fn Market.new(take service: Service, take demand: List<Amount>) -> Market {
   }
 }
 
-// Closes shops, opens others, and then sends every customer out. `largest_first` lists all the
-// centers, and sets the order in which they decide.
+// Closes shops, opens others, and then sends every customer out, all with this round's `demand`.
+// `largest_first` lists all the centers, and sets the order in which they decide.
 pub fn Market.play_round(
   edit self,
+  demand: [Amount],
   travel: Travel,
   attraction: [F64],
   largest_first: [Size],
 ) -> Turnover {
+  require demand.size == @demand.size
   require travel.trips.size == @demand.size, attraction.size == @demand.size
 
-  claim @follows(old self, travel, attraction) and result == @turnover
+  claim @demand == demand and @follows(old self, travel, attraction) and result == @turnover
 
   // The last shop to open gets just what it expected.
   claim if result.opened.last() is some(last) { @trade[last.center] == last.expected_trade }
 
+  @demand = demand
   conditions = Conditions { travel, range: @service.range, demand: @demand, attraction }
   var rivals = Competition.new(conditions, @is_open)
   closed = close_shops(edit rivals, @service, @short_rounds, largest_first)

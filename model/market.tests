@@ -11,7 +11,7 @@ fn bakers(threshold: Size) -> Market {
 
 fn Market.play(edit self, first: F64, second: F64) -> Turnover {
   order: List<Size> = if first >= second { [0, 1] } else { [1, 0] }
-  @play_round(pair(), [first, second], order)
+  @play_round([50, 50], pair(), [first, second], order)
 }
 
 const quiet = Turnover { closed: [], opened: [] }
@@ -58,14 +58,29 @@ test "of two failing shops, the one that closes saves the other" {
 test "a shop that's spared keeps its count, and closes later if it's still short" {
   links = [Link { from: 0, to: 1, cost: 1 }, Link { from: 1, to: 2, cost: 1 }]
   roads = Travel.new(3, links, none, _ => 1.0)
-  var market = Market.new(Service { name: "baker", threshold: 40, patience: 1 }, [100, 0, 0])
-  expect market.play_round(roads, [1.0, 1.0, 0.1], [0, 1, 2]).opened.size == 2
-  expect market.play_round(roads, [4.0, 1.0, 0.1], [0, 1, 2]) == quiet
+  demand: List<Amount> = [100, 0, 0]
+  var market = Market.new(Service { name: "baker", threshold: 40, patience: 1 }, demand)
+  expect market.play_round(demand, roads, [1.0, 1.0, 0.1], [0, 1, 2]).opened.size == 2
+  expect market.play_round(demand, roads, [4.0, 1.0, 0.1], [0, 1, 2]) == quiet
   expect market.short_rounds == [0, 1, 0]
 
   // The second shop expects half of the trade, but then a larger rival opens.
-  expect market.play_round(roads, [1.0, 1.0, 8.0], [2, 0, 1])
+  expect market.play_round(demand, roads, [1.0, 1.0, 8.0], [2, 0, 1])
     == Turnover { closed: [], opened: [Opening { center: 2, expected_trade: 80 }] }
   expect market.short_rounds == [1, 2, 0]
-  expect market.play_round(roads, [1.0, 1.0, 8.0], [2, 0, 1]).closed == [1, 0]
+  expect market.play_round(demand, roads, [1.0, 1.0, 8.0], [2, 0, 1]).closed == [1, 0]
+}
+
+test "openings, closings, visits and unserved units all use the round's own demand" {
+  var market = Market.new(Service { name: "baker", threshold: 120, patience: 1 }, [50, 50])
+  expect market.play_round([70, 50], pair(), [2.0, 1.0], [0, 1]).opened
+    == [Opening { center: 0, expected_trade: 120 }]
+  expect market.play_round([70, 49], pair(), [2.0, 1.0], [0, 1]) == quiet
+  expect market.trade == [119, 0] and market.short_rounds == [1, 0]
+
+  // Its round is up, so only the new demand can save it.
+  var saved = copy market
+  expect saved.play_round([70, 50], pair(), [2.0, 1.0], [0, 1]) == quiet
+  expect market.play_round([70, 48], pair(), [2.0, 1.0], [0, 1]).closed == [0]
+  expect market.spending.map(each => each.unserved) == [70, 48]
 }

@@ -42,6 +42,40 @@ test "a village feeds a town" {
   expect report.round == 15 and sizes(report) == [900, 100]
 }
 
+test "a village loses its baker" {
+  var region = pair([
+    Service { name: "baker", threshold: 180, range: 0 },
+    Service { name: "smith", threshold: 600 },
+  ])
+  expect play(edit region) == [
+    "round 1: Ash's baker opens, expecting 800",
+    "round 1: Elm's baker opens, expecting 200",
+    "round 1: Ash's smith opens, expecting 1000",
+  ]
+  for size in [187, 177, 168, 161] {
+    expect play(edit region).is_empty() and sizes(region.report())[1] == size
+  }
+
+  expect play(edit region) == ["round 6: Elm's baker closes"]
+  expect sizes(region.report())[1] == 155 and region.report().unserved() == 155
+
+  report = settle(edit region)
+  expect report.round == 18 and sizes(report) == [900, 100] and report.unserved() == 100
+}
+
+test "half a unit of demand rounds up" {
+  settlements = [("Ash", 800, 4), ("Elm", 200, 1)].map(((name, size, units)) => {
+    Settlement { ..place(name, size), demand_by_service: Map.of_pairs([("bookbinder", units)]) }
+  })
+
+  services = [baker, Service { name: "bookbinder", threshold: 4 }]
+  rules = Rules { ..half_move, growth_percent: 100 }
+  var region = Region.new(settlements, [ash_to_elm], services, rules)
+  expect play(edit region).has("round 1: Ash's bookbinder opens, expecting 5")
+  expect play_for_sizes(edit region) == [900, 100]
+  expect region.report().town("Ash")?.shop("bookbinder")?.trade == 6
+}
+
 // Oak has no road, and the baker's range is too short for any that it might get.
 fn pair_and_oak() -> Region {
   settlements = [place("Ash", 800), place("Elm", 200), place("Oak", 300)]
@@ -106,6 +140,17 @@ test "a map is refused if all its movers could take one demand past 2^32 - 1" {
   expect crowded(fits) succeeds
   expect crowded(too_much) fails :too_much_demand
   expect crowded(each(fits, too_much), Rules {}) succeeds
+}
+
+test "a map that's just within the limit can be played up to it" {
+  var region = crowded(Settlement { name: "Ash", size: 1, demand: 1_431_655_765 })
+  region.play_round()
+  region.add_road(ash_to_elm)
+  report = settle(edit region)
+
+  // The road also brings Elm enough of Ash's trade for a baker.
+  expect sizes(report) == [3, 2]
+  expect report.towns.sum(town => Int(town.shops[0].trade)) == 0xffff_ffff
 }
 
 test "the limit is on the demand for each service, and not on a default that none uses" {
