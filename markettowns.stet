@@ -32,6 +32,7 @@ pub type Tier = growth.Tier
 pub type Shop = report.Shop
 pub type Custom = report.Custom
 pub type Shortage = report.Shortage
+pub type Demand = report.Demand
 pub type Comparison = comparison.Comparison
 pub type Shift = comparison.Shift
 pub type Event = news.Event
@@ -42,6 +43,9 @@ pub type Region {
   land: Land,
   sizes: List<Size>,
   markets: List<Market>,
+
+  // The people who moved in the latest round.
+  people_moved: Size = 0,
 
   // The number of rounds that have been played.
   pub readonly round: Size = 0,
@@ -159,7 +163,9 @@ pub fn Region.play_round(edit self) -> ignorable List<Event> {
 
   claim are_about_different_shops(result)
 
-  @sizes = @next_sizes()
+  sizes = @next_sizes()
+  if @land.rules.has_movers() { @people_moved = moving.people_moved(@sizes, sizes) }
+  @sizes = sizes
   @round += 1
 
   attraction = @sizes.map(size => growth.attraction(size, @land.rules))
@@ -247,7 +253,13 @@ pub fn Region.report(self) -> Report {
     report.accounts_agree(towns, @land, @sizes, @markets, largest_first, at, origin)
   }
 
-  Report { round: @round, is_settled: @is_settled, towns }
+  Report {
+    round: @round,
+    is_settled: @is_settled,
+    towns,
+    has_movers: @land.rules.has_movers(),
+    people_moved: @people_moved,
+  }
 }
 
 // Builds a road, which customers use from the next round on.

@@ -2,7 +2,8 @@
 
 part of report
 
-// Whether the town has this center's own name, size, rank, tier, shops and unserved demand.
+// Whether the town has this center's own name, size, gain, rank, tier, shops, demand and
+// unserved demand.
 pub spec fn describes(
   town: Town,
   center: Int,
@@ -13,9 +14,12 @@ pub spec fn describes(
   0 <= center < min(sizes.size, land.settlements.size)
     and town.name == land.settlements[center].name
     and town.size == sizes[center]
+    and town.moved
+      == (if land.rules.has_movers() { town.size - land.settlements[center].size } else { 0 })
     and town.rank == 1 + sizes.count(size => size > town.size)
     and town.tier == growth.tier(town.size, land.rules)
     and are_shops(town.shops, center, markets, land.settlements)
+    and are_demands(town.demand, center, markets)
     and are_shortages(town.unserved, center, markets)
 }
 
@@ -43,6 +47,12 @@ spec fn is_shop(shop: Shop, center: Int, market: Market, settlements: [Settlemen
 
 spec fn units_from(catchment: [Custom], name: Str) -> Int {
   catchment.sum(custom => if custom.from == name { custom.units } else { 0 })
+}
+
+spec fn are_demands(demands: [Demand], origin: Int, markets: [Market]) -> Bool {
+  demands.size == markets.size and every at, demand in demands {
+    demand.service == markets[at].service.name and markets[at].demand.get(origin) == demand.units
+  }
 }
 
 spec fn are_shortages(shortages: [Shortage], origin: Int, markets: [Market]) -> Bool {
@@ -115,7 +125,7 @@ pub spec fn is_largest_first(centers: [Size], sizes: [Size]) -> Bool {
     }
 }
 
-// Whether the town is `before` with this one service's shop and unserved demand added.
+// Whether the town is `before` with this one service's shop, demand and unserved demand added.
 spec fn adds_service(
   town: Town,
   before: Town,
@@ -123,7 +133,9 @@ spec fn adds_service(
   market: Market,
   settlements: [Settlement],
 ) -> Bool {
-  town == Town { ..before, shops: town.shops, unserved: town.unserved }
+  town == Town { ..before, shops: town.shops, demand: town.demand, unserved: town.unserved }
+    and market.demand.get(center) is some(units)
+    and town.demand == before.demand + [Demand { service: market.service.name, units }]
     and before.shops.is_prefix_of(town.shops)
     and before.unserved.is_prefix_of(town.unserved)
     and are_shops(town.shops[before.shops.size..], center, [market], settlements)

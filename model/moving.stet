@@ -22,6 +22,11 @@ pub fn next_sizes(land: Land, sizes: [Size], trade: [Int]) -> List<Size> {
   next
 }
 
+// No settlement both gains and loses in one round, so the losses count each person who moved once.
+pub fn people_moved(before: [Size], after: [Size]) -> Size {
+  List.filled_by(before.size, at => max(before[at] - after[at], 0)).sum()
+}
+
 // The movers that each of a district's settlements has after one round of moving, given those that
 // it has now and its trade in the last round.
 fn next_movers(movers: [Size], trade: [Int], percent: Percent) -> List<Size> {

@@ -4,7 +4,7 @@ part accounts, descriptions
 
 import unicode
 import ./growth { Tier }
-import ./inputs { Settlement }
+import ./inputs { Amount, Settlement }
 import ./land { Land, are_distinct }
 import ./market { Market, units_spent_at }
 import ./shares { Visit, units_to }
@@ -16,6 +16,10 @@ pub data Report {
 
   // Every settlement, largest first. Those of one size are in the order that they were given.
   towns: List<Town>,
+
+  // Whether the rules have movers, and how many people moved in the latest round.
+  has_movers: Bool = false,
+  people_moved: Size = 0,
 }
 
 pub data Town {
@@ -35,6 +39,12 @@ pub data Town {
 
   // The settlements whose market town this is.
   catchment: List<Text>,
+
+  // The people that it has gained by moving since the start. A loss is negative.
+  moved: Int = 0,
+
+  // What it wanted of each service in the latest round.
+  demand: List<Demand> = [],
 }
 
 pub data Shop {
@@ -50,6 +60,7 @@ pub data Shop {
 
 pub data Custom { from: Text, units: Size }
 pub data Shortage { service: Text, units: Size }
+pub data Demand { service: Text, units: Amount }
 
 pub fn Report.town(self, name: Str) -> read Town? { @towns.first_where(town => town.name == name) }
 
@@ -64,10 +75,15 @@ pub fn Town.shop(self, service: Str) -> read Shop? {
   @shops.first_where(shop => shop.service == service)
 }
 
+// It's none if there's no such service.
+pub fn Town.demand_for(self, service: Str) -> Amount? {
+  @demand.first_where(demand => demand.service == service)?.units
+}
+
 Report is Shown {
   fn text(self) -> Text {
     var rows: List<List<Text>> = [
-      ["Rank", "Name", "Tier", "Size", "Unserved", "Services", "Catchment"],
+      ["Rank", "Name", "Tier", "Size", "Moved", "Unserved", "Services", "Catchment"],
     ]
     for town in @towns {
       rows.push([
@@ -75,15 +91,28 @@ Report is Shown {
         town.name,
         town.tier.name,
         "{town.size}",
+        gain_or_loss(town.moved),
         "{town.unserved_units()}",
         town.services().join(", "),
         town.catchment.join(", "),
       ])
     }
 
-    columns = unicode.format_table(rows, [:right, :left, :left, :right, :right])
+    var alignments: List<unicode.Align> = [:right, :left, :left, :right, :right, :right]
+    if not @has_movers {
+      for edit row in rows { row.remove(moved_column) }
+      alignments.remove(moved_column)
+    }
+
+    columns = unicode.format_table(rows, alignments)
     "After {@progress()}\n{columns.trim_end()}"
   }
+}
+
+const moved_column = 4
+
+fn gain_or_loss(people: Int) -> Text {
+  if people > 0 { "+{people}" } else if people < 0 { "{people}" } else { "" }
 }
 
 // Such as "14 rounds (settled)".
@@ -118,6 +147,8 @@ pub fn describe_towns(
     unserved: [],
     market_town: none,
     catchment: [],
+    moved: if land.rules.has_movers() { sizes[center] - land.settlements[center].size } else { 0 },
+    demand: [],
   })
 
   for at, market in markets {
@@ -168,6 +199,7 @@ fn add_service(edit towns: [Town], market: Market, settlements: [Settlement]) {
   for center, catchment in take catchments_of(market, settlements) {
     invariant every later in center..towns.size { towns[later] == (old towns)[later] }
 
+    towns[center].demand.push(Demand { service, units: market.demand[center] })
     unserved = market.spending[center].unserved
     if unserved > 0 {
       towns[center].unserved.push(Shortage { service, units: unserved })

@@ -1,6 +1,6 @@
 // Follows small maps whose people are free to move, as a user would see them.
 
-import markettowns { Amount, Region, Report, Road, Rules, Service, Settlement }
+import markettowns { Amount, Demand, Region, Report, Road, Rules, Service, Settlement }
 
 const half_move = Rules { mover_percent: 50 }
 const baker = Service { name: "baker", threshold: 600 }
@@ -16,6 +16,10 @@ fn pair(services: [Service], rules: Rules = half_move) -> Region {
 // The sizes, in order of name.
 fn sizes(report: Report) -> List<Size> {
   report.towns.sorted_by(town => town.name).map(town => town.size)
+}
+
+fn demands(report: Report, service: Str) -> List<Amount?> {
+  report.towns.sorted_by(town => town.name).map(town => town.demand_for(service))
 }
 
 fn play(edit region: Region) -> List<Text> { region.play_round().map(event => "{event}") }
@@ -34,12 +38,42 @@ fn settle(edit region: Region) -> Report {
 test "a village feeds a town" {
   var region = pair([baker], Rules { ..half_move, people_per_100_trade: each(0, 20, 5_000) })
   expect play(edit region) == ["round 1: Ash's baker opens, expecting 1000"]
-  expect sizes(region.report()) == [800, 200]
-  expect play_for_sizes(edit region) == [825, 175]
-  expect play_for_sizes(edit region) == [844, 156]
+  expect sizes(region.report()) == [800, 200] and region.report().people_moved == 0
+  expect play_for_sizes(edit region) == [825, 175] and region.report().people_moved == 25
+  expect demands(region.report(), "baker") == [825, 175]
+  expect play_for_sizes(edit region) == [844, 156] and region.report().people_moved == 19
+  expect demands(region.report(), "baker") == [844, 156]
 
   report = settle(edit region)
   expect report.round == 15 and sizes(report) == [900, 100]
+  expect report.towns.map(town => town.moved) == [100, -100]
+  expect "{report}" == """
+    After 15 rounds (settled)
+    Rank  Name  Tier     Size  Moved  Unserved  Services  Catchment
+       1  Ash   village   900   +100         0  baker     Elm
+       2  Elm   village   100   -100         0
+    """
+}
+
+test "before any round, a report has the demand that was given, and Moved is blank" {
+  report = pair([baker], Rules { mover_percent: each(0, 50) }).report()
+  expect report.towns[1].demand == [Demand { service: "baker", units: 200 }]
+  expect demands(report, "smith") == [none, none] and report.people_moved == 0
+  expect "{report}" == """
+    After 0 rounds (still changing)
+    Rank  Name  Tier     Size  Moved  Unserved  Services  Catchment
+       1  Ash   village   800              800
+       2  Elm   village   200              200
+    """
+}
+
+test "without the rule, growth isn't reported as moving, and demand stays as it was given" {
+  var region = pair([baker], Rules {})
+  expect play_for_sizes(edit region) == [800, 200] and play_for_sizes(edit region) == [850, 200]
+
+  report = region.report()
+  expect report.people_moved == 0 and report.towns.all(town => town.moved == 0)
+  expect demands(report, "baker") == [800, 200]
 }
 
 test "a village loses its baker" {
@@ -72,7 +106,8 @@ test "half a unit of demand rounds up" {
   rules = Rules { ..half_move, growth_percent: 100 }
   var region = Region.new(settlements, [ash_to_elm], services, rules)
   expect play(edit region).has("round 1: Ash's bookbinder opens, expecting 5")
-  expect play_for_sizes(edit region) == [900, 100]
+  expect play_for_sizes(edit region) == [900, 100] and region.report().people_moved == 100
+  expect demands(region.report(), "bookbinder") == [5, 1]
   expect region.report().town("Ash")?.shop("bookbinder")?.trade == 6
 }
 
@@ -90,8 +125,9 @@ test "a road that's built joins two districts from the next round" {
   expect report.round == 15 and sizes(report) == [900, 100, 300]
 
   region.add_road(elm_to_oak)
-  expect sizes(region.report()) == [900, 100, 300]
-  expect play_for_sizes(edit region) == [938, 100, 262] and region.round == 16
+  expect region.report() == Report { ..report, is_settled: false }
+  expect play_for_sizes(edit region) == [938, 100, 262]
+  expect region.round == 16 and region.report().people_moved == 38
 }
 
 test "ties go to the settlement that was given earlier" {
