@@ -12,6 +12,12 @@ pub data Comparison {
   shifts: List<Shift>,
 }
 
+// The sum of the shifts' gains in size. It's 0 without movers, since nobody moves to make a gain.
+pub fn Comparison.people_moved(self) -> Int {
+  if not @with_road.has_movers { return 0 }
+  @shifts.sum(shift => max(shift.size_change(), 0))
+}
+
 // One settlement in both futures.
 pub data Shift { name: Text, without_road: Town, with_road: Town }
 
@@ -66,10 +72,11 @@ fn differ(a: Town, b: Town) -> Bool {
 
 Comparison is Shown {
   fn text(self) -> Text {
-    heading = """
+    var heading = """
       Without the road, after {@without_road.progress()}: {@without_road.unserved()} unserved a round
       With the road, after {@with_road.progress()}: {@with_road.unserved()} unserved a round
       """
+    if @with_road.has_movers { heading.add("\nPeople moved by the road: {@people_moved()}") }
     if @shifts.is_empty() { return "{heading}\nNo settlement shifts." }
 
     var rows: List<List<Text>> = [

@@ -51,6 +51,15 @@ test "shifts run from the greatest gain to the greatest loss, and ties keep the 
     == ["Yew 110", "Elm 10", "Oak 10", "Ash -300"]
 }
 
+test "the people that a road moves are the sum of the gains, if there are movers" {
+  (has_movers, expected) = each((true, 130), (false, 0))
+  before = [village("Ash", 900), village("Elm", 500), village("Oak", 100)]
+  after = [village("Ash", 770), village("Elm", 510), village("Oak", 220)]
+  effect =
+    compare(Report { ..report_of(before), has_movers }, Report { ..report_of(after), has_movers })
+  expect effect.people_moved() == expected
+}
+
 test "a shift names what was gained and what was lost, and not what was kept" {
   before = Town {
     ..village("Ash"),

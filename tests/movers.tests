@@ -119,6 +119,27 @@ fn pair_and_oak() -> Region {
 
 const elm_to_oak = Road { from: "Elm", to: "Oak", cost: 40 }
 
+test "trying a road plays both futures with moving, and says how many it moves" {
+  var region = pair_and_oak()
+  report = settle(edit region)
+  effect = region.try_road(elm_to_oak, 100)
+  expect sizes(effect.with_road) == [1_050, 100, 150] and effect.people_moved() == 150
+  expect effect.without_road == report and region.report() == report
+  expect "{effect}" == """
+    Without the road, after 15 rounds (settled): 300 unserved a round
+    With the road, after 30 rounds (settled): 150 unserved a round
+    People moved by the road: 150
+    Name  Size         Rank  Tier             Unserved    Services  Catchment  Market town
+    Ash   900 -> 1050  1     village -> town  0
+    Oak   300 -> 150   2     village          300 -> 150
+    """
+}
+
+test "people who would have moved anyway aren't put down to a road" {
+  effect = pair([baker]).try_road(ash_to_elm, each(0, 3, 100))
+  expect "{effect}".lines()[2..] == ["People moved by the road: 0", "No settlement shifts."]
+}
+
 test "a road that's built joins two districts from the next round" {
   var region = pair_and_oak()
   report = settle(edit region)
