@@ -1,7 +1,10 @@
 // Compares the package with a slow, plain version of its rules on small maps, round by round. The
 // plain version keeps no index, and calls none of the package's code.
 
-import markettowns { Percent, Region, Report, Road, Rules, Service, Settlement, Shift, Shop, Town }
+import markettowns {
+  Amount, MoverPercent, Percent, Region, Report, Road, Rules, Service, Settlement, Shift, Shop,
+  Town,
+}
 import math
 
 const count = 5
@@ -29,6 +32,7 @@ data World {
   local_cost: Few,
   people_per_100_trade: u8,
   growth_percent: Percent,
+  mover_percent: MoverPercent? = none,
 }
 
 fn road_for(way: Way) -> Road { Road { from: "{way.from}", to: "{way.to}", cost: way.cost } }
@@ -54,13 +58,21 @@ fn World.region(self) -> Region {
     growth_percent: @growth_percent,
     town_size: 40,
     city_size: 60,
+    mover_percent: @mover_percent,
   }
 
   Region.new(settlements, @ways.map(way => road_for(way)), services, rules)
 }
 
 data Site { is_open: Bool = false, trade: Int = 0, short_rounds: Int = 0 }
-data Plain { world: World, ways: List<Way>, sizes: List<Int>, sites: List<List<Site>> }
+
+data Plain {
+  world: World,
+  ways: List<Way>,
+  sizes: List<Int>,
+  sites: List<List<Site>>,
+  people_moved: Int = 0,
+}
 
 fn Plain.new(world: World) -> Plain {
   sites = List.filled(2, List.filled(count, Site {}))
@@ -79,6 +91,19 @@ fn Plain.costs_from(self, origin: Int) -> List<Int> {
   costs
 }
 
+fn Plain.district_of(self, origin: Int) -> List<Int> {
+  costs = @costs_from(origin)
+  List.filled_by(count, at => at).filter(at => costs[at] < no_way)
+}
+
+fn Plain.demand(self, service: Int, origin: Int) -> Int {
+  given = Int(@world.trades[service].demand[origin])
+  if @world.mover_percent is none { return given }
+
+  (scaled, start) = (given * @sizes[origin], Int(@world.sizes[origin]))
+  scaled / start + if scaled % start * 2 >= start { 1 } else { 0 }
+}
+
 // The units that a settlement spends at each center.
 fn Plain.visits(self, service: Int, origin: Int) -> List<Int> {
   trade = @world.trades[service]
@@ -94,7 +119,7 @@ fn Plain.visits(self, service: Int, origin: Int) -> List<Int> {
   strongest = pulls.max() else 0.0
   if strongest == 0.0 { return List.filled(count, 0) }
 
-  demand = Int(trade.demand[origin])
+  demand = @demand(service, origin)
   units_per_pull = F64(demand) / math.exact_sum(pulls)
   tolerance = strongest * units_per_pull / F64(1 << 48)
   var units = List.filled(count, 0)
@@ -112,12 +137,49 @@ fn Plain.trade_at(self, service: Int, center: Int) -> Int {
   List.filled_by(count, origin => @visits(service, origin)[center]).sum()
 }
 
-fn Plain.play_round(edit self) -> List<Text> {
+fn Plain.grow(edit self) {
   for center in 0..count {
     trade = @sites[0][center].trade + @sites[1][center].trade
     gap = @world.sizes[center] + trade * @world.people_per_100_trade / 100 - @sizes[center]
     @sizes[center] += gap.sign() * ((gap.abs() * @world.growth_percent + 99) / 100)
   }
+}
+
+// Each person goes to the place that's furthest below its exact share, or the earliest of those.
+fn share_people(people: Int, weights: [Int]) -> List<Int> {
+  var shares = weights.map(_ => 0)
+  for _ in 0..people {
+    owed = List.filled_by(weights.size, at => people * weights[at] - shares[at] * weights.sum())
+    shares[owed.find_min_by(each => -each) else panic("there are places")] += 1
+  }
+
+  shares
+}
+
+fn Plain.move_people(edit self, percent: Int) {
+  @people_moved = 0
+  for first in 0..count {
+    district = @district_of(first)
+    trade = district.map(at => @sites[0][at].trade + @sites[1][at].trade)
+    if district[0] != first or trade.sum() == 0 { continue }
+
+    movers = district.map(at => @world.sizes[at] * percent / 100 + @sizes[at] - @world.sizes[at])
+    dues = share_people(movers.sum(), trade)
+    var left = 0
+    for at, member in district {
+      loss = (max(movers[at] - dues[at], 0) * @world.growth_percent + 99) / 100
+      @sizes[member] -= loss
+      left += loss
+    }
+
+    gains = share_people(left, List.filled_by(district.size, at => max(dues[at] - movers[at], 0)))
+    for at, member in district { @sizes[member] += gains[at] }
+    @people_moved += left
+  }
+}
+
+fn Plain.play_round(edit self) -> List<Text> {
+  if @world.mover_percent is some(percent) { @move_people(percent) } else { @grow() }
 
   order = List.filled_by(count, center => center).sorted_by(center => -@sizes[center])
   var events = List<Text>()
@@ -161,10 +223,14 @@ fn Plain.expect_to_match(self, report: Report) {
     expect town.size == @sizes[at] and town.rank == 1 + @sizes.count(size => size > @sizes[at])
     expect Int(town.tier) == [40, 60].count(size => town.size >= size)
 
-    for service, terms in @world.trades {
+    expect town.moved
+      == if @world.mover_percent is none { 0 } else { @sizes[at] - @world.sizes[at] }
+
+    for service in 0..2 {
+      expect town.demand_for("{service}") == Amount(@demand(service, at))
       unserved =
         town.unserved.filter(each => each.service == "{service}").sum(each => Int(each.units))
-      expect unserved == terms.demand[at] - @visits(service, at).sum()
+      expect unserved == @demand(service, at) - @visits(service, at).sum()
 
       site = @sites[service][at]
       expect town.services().has("{service}") == site.is_open
@@ -190,6 +256,7 @@ test "every round matches the plain version, before and after a new road" (world
     expect region.play_round().map(event => "{event}")
       == plain.play_round().map(text => "round {round}: {text}")
     plain.expect_to_match(region.report())
+    expect region.report().people_moved == plain.people_moved
   }
 }
 
@@ -233,6 +300,36 @@ test "trying a road shows both futures of the plain version, and all that differ
     == shifts
       .filter(shift => outline(shift.without_road) != outline(shift.with_road))
       .sorted_by(shift => shift.without_road.size - shift.with_road.size)
+
+  gains = List.filled_by(count, at => max(with_road.sizes[at] - without_road.sizes[at], 0))
+  expect effect.people_moved() == if world.mover_percent is none { 0 } else { gains.sum() }
+}
+
+// This doesn't use the rule for moving, so it would catch a mistake that both versions share.
+test "movers stay in their district, go only to trade, and leave the rest behind" (
+  drawn: World,
+  mover_percent: MoverPercent,
+  way: Way,
+) {
+  world = World { ..drawn, mover_percent }
+  var region = world.region(), plain = Plain.new(world)
+  for round in 1..=12 {
+    if round == 5 {
+      region.add_road(road_for(way))
+      plain.ways.push(way)
+    }
+
+    before = region.report().towns.sorted_by(town => town.name)
+    region.play_round()
+    after = region.report().towns.sorted_by(town => town.name)
+    for at, town in after {
+      district = plain.district_of(at)
+      expect district.sum(member => Int(after[member].size))
+        == district.sum(member => Int(world.sizes[member]))
+      expect town.size <= before[at].size or before[at].shops.any(shop => shop.trade > 0)
+      expect town.size * 100 >= world.sizes[at] * (100 - mover_percent)
+    }
+  }
 }
 
 test "a settled region stays as it is, and every shop in it meets its threshold" (world: World) {
