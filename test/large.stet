@@ -1,25 +1,26 @@
 // Plays a map of 2,500 settlements whose amounts are close to the largest allowed, with and without
-// a new road, and checks that the reports account for every unit of demand.
+// a new road, and checks that the reports account for every unit of demand. It plays the map again
+// with movers, and then also checks that they account for every person.
 
-import markettowns { Region, Report, Road, Rules, Service, Settlement }
+import markettowns { Amount, MoverPercent, Region, Report, Road, Rules, Service, Settlement }
 
 const side = 50
 const most = 0xffff_ffff
 
-const services: List<Service> = [
-  Service { name: "baker", threshold: most * 3 / 4, range: most },
-  Service { name: "draper", threshold: most * 8, range: most * 3 },
-  Service { name: "bookbinder", threshold: most * 60, range: most * 8 },
-]
+fn services(demand: Amount) -> List<Service> {
+  [
+    Service { name: "baker", threshold: demand * 3 / 4, range: most },
+    Service { name: "draper", threshold: demand * 8, range: most * 3 },
+    Service { name: "bookbinder", threshold: demand * 60, range: most * 8 },
+  ]
+}
 
-fn grid() -> Region {
+fn starting_size(at: Int) -> Int { most - at * 7_919 % 1_000 * 1_000_000 }
+
+fn grid(demand: Amount, mover_percent: MoverPercent?) -> Region {
   var settlements = List<Settlement>(), roads = List<Road>()
   for at in 0..side * side {
-    settlements.push(Settlement {
-      name: "{at}",
-      size: most - at * 7_919 % 1_000 * 1_000_000,
-      demand: most,
-    })
+    settlements.push(Settlement { name: "{at}", size: starting_size(at), demand })
 
     if at % side > 0 {
       roads.push(Road { from: "{at}", to: "{at - 1}", cost: most })
@@ -30,10 +31,11 @@ fn grid() -> Region {
     }
   }
 
-  Region.new(settlements, roads, services, Rules { local_trip_cost: most / 2 })
+  rules = Rules { local_trip_cost: most / 2, mover_percent }
+  Region.new(settlements, roads, services(demand), rules)
 }
 
-fn check_accounts(report: Report) {
+fn check_accounts(report: Report, demand: Amount) {
   var accounted = Map<(Text, Text), Int>()
   for town in report.towns {
     for shortage in town.unserved {
@@ -51,16 +53,38 @@ fn check_accounts(report: Report) {
     }
   }
 
-  if accounted.size != side * side * services.size or accounted.any((_, units) => units != most) {
-    panic("some demand isn't accounted for")
+  if accounted.size != side * side * services(demand).size { panic("some demand is missing") }
+
+  for town in report.towns {
+    start = starting_size(town.name.to_int() else panic("each name is a number"))
+    wanted = if report.has_movers { demand.mul_div(town.size, start, :half_up) } else { demand }
+    if services(demand).any(service => accounted.get((town.name, service.name)) != wanted) {
+      panic("some demand isn't accounted for")
+    }
   }
 }
 
-fn main() {
-  var region = grid()
+fn check_people(report: Report) {
+  people = List.filled_by(side * side, at => starting_size(at)).sum()
+  if report.towns.sum(town => Int(town.size)) != people { panic("people were made or lost") }
+  if report.people_moved == 0 { panic("nobody moved") }
+}
+
+fn play(demand: Amount, mover_percent: MoverPercent?) {
+  var region = grid(demand, mover_percent)
   region.run(10)
   effect = region.try_road(Road { from: "0", to: "1275", cost: 0 }, 10)
-  check_accounts(effect.without_road)
-  check_accounts(effect.with_road)
+  for report in [effect.without_road, effect.with_road] {
+    check_accounts(report, demand)
+    if mover_percent is not none { check_people(report) }
+  }
+
   if effect.shifts.is_empty() { panic("the road shifted nothing") }
+}
+
+fn main() {
+  play(most, none)
+
+  // All the movers would make the smallest settlement some 2,850 times as large.
+  play(most / 2_900, 99)
 }
