@@ -55,7 +55,9 @@ pub type Region {
 }
   claim @sizes.size == @land.settlements.size
   // A settlement never has fewer than those who stay for good, which without movers is everyone.
-  claim every at, size in @sizes { size >= @land.settlements[at].stayers(@land.rules) }
+  claim @land.keeps_stayers(@sizes)
+  // With movers, nobody is made or lost, or leaves a district. Without them, nobody moves.
+  claim if @land.rules.has_movers() { @land.has_its_people(@sizes) } else { @people_moved == 0 }
   // Each service is played with the demand that each settlement has for it, at its present size.
   claim every market in @markets { is_for(market, @land, @sizes) }
   claim are_distinct(@markets.map(market => market.service.name))
@@ -138,6 +140,15 @@ pub fn Region.play_round(edit self) -> ignorable List<Event> {
   // supports.
   claim if not @land.rules.has_movers() { (old self).may_grow_to(@sizes) }
 
+  // With them, a settlement only gains people after a round in which it had trade. Those who
+  // moved are all that the settlements lost.
+  claim if @land.rules.has_movers() { (old self).may_move_to(@sizes) }
+  claim if @land.rules.has_movers() {
+    @people_moved == range_list(0, @sizes.size).sum(at => {
+      max(((old @sizes).get(at) else 0) - (@sizes.get(at) else 0), 0)
+    })
+  }
+
   // Every service plays one round by the rules, at the centers' new sizes.
   claim @markets.size == old @markets.size
   claim every at, market in @markets {
@@ -169,7 +180,7 @@ pub fn Region.play_round(edit self) -> ignorable List<Event> {
   @round += 1
 
   attraction = @sizes.map(size => growth.attraction(size, @land.rules))
-  largest_first = @largest_first()
+  largest_first = order_by_size(@sizes)
 
   var events = List<Event>()
   for at, edit market in @markets {
@@ -221,6 +232,7 @@ pub fn Region.run(edit self, max_rounds: Size) -> ignorable List<Event> {
 // The sizes, ranks and catchment areas of the latest round.
 pub fn Region.report(self) -> Report {
   claim result.round == @round and result.is_settled == @is_settled
+  claim result.has_movers == @land.rules.has_movers() and result.people_moved == @people_moved
 
   // Every settlement is there once, largest first, with its own figures.
   claim result.towns.size == @sizes.size
@@ -243,7 +255,7 @@ pub fn Region.report(self) -> Report {
     }
   }
 
-  largest_first = @largest_first()
+  largest_first = order_by_size(@sizes)
   towns = report.describe_towns(@land, @sizes, @markets, largest_first)
   prove every at, market in @markets {
     every origin, settlement in @land.settlements {
@@ -286,11 +298,11 @@ pub fn Region.try_road(self, road: Road, max_rounds: Size) -> Comparison fails P
   comparison.compare(without_road.report(), with_road.report())
 }
 
-fn Region.largest_first(self) -> List<Size> {
-  claim report.is_largest_first(result, @sizes)
+fn order_by_size(sizes: [Size]) -> List<Size> {
+  claim report.is_largest_first(result, sizes)
 
-  var centers = List.filled_by(@sizes.size, center => Size(center))
-  centers.sort_by_int(center => -@sizes[center])
+  var centers = List.filled_by(sizes.size, center => Size(center))
+  centers.sort_by_int(center => -sizes[center])
   centers
 }
 
@@ -305,9 +317,15 @@ spec fn Region.may_grow_to(self, sizes: [Size]) -> Bool {
   }
 }
 
+spec fn Region.may_move_to(self, sizes: [Size]) -> Bool {
+  sizes.size == @sizes.size and every center, size in @sizes {
+    sizes[center] <= size or @markets.sum(market => market.trade.get(center) else 0) > 0
+  }
+}
+
 fn Region.next_sizes(self) -> List<Size> {
-  claim result.size == @sizes.size
-  claim every at, size in result { size >= @land.settlements[at].stayers(@land.rules) }
+  claim @land.keeps_stayers(result)
+  claim if @land.rules.has_movers() { @may_move_to(result) and @land.has_its_people(result) }
   claim if not @land.rules.has_movers() { @may_grow_to(result) }
 
   trade = List.filled_by(@sizes.size, center => @markets.sum(market => Int(market.trade[center])))

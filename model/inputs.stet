@@ -49,6 +49,9 @@ pub fn Settlement.demand_at(self, size: Size, service: Str, rules: Rules) -> Amo
 
 // The people who stay for good, which is all of them unless the rules have movers.
 pub fn Settlement.stayers(self, rules: Rules) -> PositiveAmount {
+  // The movers are the rule's percentage, rounded down.
+  claim 0 <= @size * (rules.mover_percent else 0) - (@size - result) * 100 < 100
+
   @size - @size * (rules.mover_percent else 0) / 100
 }
 

@@ -1,6 +1,6 @@
 // Checks the settlements and roads, numbers them, and finds their districts and trips.
 
-import ./districts
+import ./districts { are_districts, is_cut_off }
 import ./growth
 import ./inputs { Amount, Problem, Road, Rules, Service, Settlement }
 import ./routes { Link, Route, is_in_range }
@@ -25,6 +25,7 @@ pub type Land {
   claim @travel.links == @links and @travel.range == @range
   claim @travel.trips.size == @settlements.size
   claim has_eases(@travel, @rules)
+  claim are_districts(@districts, @settlements.size, @links)
 
 // Each settlement's name leads to its own position, so no two have the same name.
 spec fn are_numbers(numbers: Map<Text, Size>, settlements: [Settlement]) -> Bool {
@@ -54,6 +55,27 @@ spec fn has_eases(travel: Travel, rules: Rules) -> Bool {
 pub spec fn Land.is_in_reach(self, origin: Int, center: Int, range: Size?) -> Bool {
   any route: Route {
     route.origin == origin and route.leads_to(center, @links) and is_in_range(route.cost(), range)
+  }
+}
+
+// Whether each settlement has at least those who stay for good.
+pub spec fn Land.keeps_stayers(self, sizes: [Size]) -> Bool {
+  sizes.size == @settlements.size
+    and every at, size in sizes { size >= @settlements[at].stayers(@rules) }
+}
+
+// The people that a group of settlements has gained since the start, at these sizes.
+pub spec fn Land.gain(self, group: Set<Int>, sizes: [Size]) -> Int {
+  range_list(0, @settlements.size).sum(at => {
+    if group.has(at) { (sizes.get(at) else 0) - (@settlements.get(at)?.size else 0) } else { 0 }
+  })
+}
+
+// Whether every district has just the people that its settlements started with. This says it of
+// every group that no road leads out of, so it doesn't depend on how `districts` was found.
+pub spec fn Land.has_its_people(self, sizes: [Size]) -> Bool {
+  every group: Set<Int> {
+    if is_cut_off(group, @travel.links) { @gain(group, sizes) == 0 }
   }
 }
 
@@ -98,6 +120,7 @@ pub fn Land.new(settlements: [Settlement], roads: [Road], services: [Service], r
 pub fn Land.add_road(edit self, road: Road) fails Problem {
   claim identical(@settlements, old @settlements) and identical(@rules, old @rules)
   claim @travel.range == old @travel.range
+  claim (old @travel.links).is_prefix_of(@travel.links)
   claim if fails { identical(self, old self) } else { @roads == old @roads + [road] }
 
   // A road is refused only if it names a settlement that isn't there.
@@ -111,6 +134,9 @@ pub fn Land.add_road(edit self, road: Road) fails Problem {
 
 // Each settlement's demand for a service, at these sizes.
 pub fn Land.demand_at(self, sizes: [Size], service: Str) -> List<Amount> {
+  claim result.size == @settlements.size
+  claim every at, units in result { units == @settlements[at].wants(sizes[at], service, @rules) }
+
   List.filled_by(@settlements.size, at => {
     @settlements[at].demand_at(sizes[at], service, @rules)
       else panic("Land.new checked that any settlement could hold all the movers")

@@ -1,25 +1,62 @@
 // How people move to where the trade is, within each district.
 
+part proofs/moving
+
 import decimal
+import ./districts { are_in_order, is_cut_off }
 import ./growth
 import ./inputs { Percent }
 import ./land { Land }
+import ./sums { sum_in_any_order }
 
 // Every settlement's size after one round of moving. `trade` is its trade in the last round.
 pub fn next_sizes(land: Land, sizes: [Size], trade: [Int]) -> List<Size> {
+  proved require land.keeps_stayers(sizes) and land.has_its_people(sizes)
+  proved require trade.size == sizes.size
+
+  claim land.keeps_stayers(result) and land.has_its_people(result)
+  claim every at, size in result { size <= sizes[at] or trade[at] > 0 }
+
   var next = copy sizes
   for district in land.districts {
-    stayers = district.map(member => land.settlements[member].stayers(land.rules))
-    movers = next_movers(
-      List.filled_by(district.size, at => Size(next[district[at]] - stayers[at])),
-      district.map(member => trade[member]),
-      land.rules.growth_percent,
-    )
+    invariant land.keeps_stayers(next) and land.has_its_people(next)
+    invariant every at, size in next { size <= sizes[at] or trade[at] > 0 }
 
-    for at, member in district { next[member] = stayers[at] + movers[at] }
+    spec before = next
+    move_within(district, edit next, land, trade)
+    prove every group: Set<Int> {
+      if is_cut_off(group, land.travel.links) { land.gain(group, next) == land.gain(group, before) }
+    } by {
+      districts.is_never_split(district, sizes.size, group, land.travel.links)
+      gain_is_kept(land, group, district, before, next)
+    }
   }
 
   next
+}
+
+fn move_within(district: [Size], edit sizes: [Size], land: Land, trade: [Int]) {
+  proved require land.keeps_stayers(sizes) and are_in_order(district, sizes.size)
+  proved require trade.size == sizes.size
+
+  claim land.keeps_stayers(sizes)
+  claim every at, size in sizes { size <= (old sizes)[at] or trade[at] > 0 }
+  claim only_moves_within(district, old sizes, sizes)
+
+  stayers = district.map(member => land.settlements[member].stayers(land.rules))
+  movers = List.filled_by(district.size, at => Size(sizes[district[at]] - stayers[at]))
+  next = next_movers(movers, district.map(member => trade[member]), land.rules.growth_percent)
+  for at, member in district {
+    invariant every done in 0..at { sizes[district[done]] == stayers[done] + next[done] }
+    invariant every place, size in sizes { district[..at].has(place) or size == (old sizes)[place] }
+
+    sizes[member] = stayers[at] + next[at]
+  }
+
+  spec changes =
+    district.map(member => (sizes.get(member) else 0) - ((old sizes).get(member) else 0))
+  prove every n in 0..=district.size { changes[..n].sum() == next[..n].sum() - movers[..n].sum() }
+  prove changes.sum() == 0
 }
 
 // No settlement both gains and loses in one round, so the losses count each person who moved once.
@@ -31,6 +68,9 @@ pub fn people_moved(before: [Size], after: [Size]) -> Size {
 // it has now and its trade in the last round.
 fn next_movers(movers: [Size], trade: [Int], percent: Percent) -> List<Size> {
   require trade.size == movers.size
+
+  claim result.size == movers.size and result.sum() == movers.sum()
+  claim every at, people in result { people <= movers[at] or trade[at] > 0 }
 
   if trade.all(units => units == 0) { return movers }
   dues = share_out(movers.sum(), trade)
@@ -50,6 +90,9 @@ fn next_movers(movers: [Size], trade: [Int], percent: Percent) -> List<Size> {
 // Shares by largest remainder, and gives a tie to the earlier. Unlike the shares of visits, these
 // are worked out in whole numbers, so they're exact at any size.
 fn share_out(people: Size, weights: [Int]) -> List<Size> {
+  claim result.size == weights.size and result.sum() == people
+  claim every at, share in result { share == 0 or weights[at] > 0 }
+
   shares = decimal.split_by_weights(people, weights) else panic("some weight is positive")
   shares.map(share => Size(share))
 }
