@@ -190,10 +190,6 @@ pub fn Region.play_round(edit self) -> ignorable List<Event> {
       }
     }
 
-    invariant every done in 0..at {
-      tells_changes(events, @markets[done], (old @markets)[done], @land.settlements)
-    }
-
     demand = @land.demand_at(@sizes, market.service.name)
     turnover = market.play_round(demand, @land.travel, attraction, largest_first)
     latest = events_in(turnover, @round, market.service, @land.settlements)

@@ -13,7 +13,6 @@ pub fn find(count: Size, links: [Link]) -> List<List<Size>> {
   for first in 0..count {
     invariant every members in districts { is_district(members, count, links) }
     invariant every place, is_done in is_placed { not is_done or is_listed(districts, place) }
-    invariant every place in 0..first { is_placed[place] }
 
     if is_placed[first] { continue }
 

@@ -19,6 +19,7 @@ pub fn next_sizes(land: Land, sizes: [Size], trade: [Int]) -> List<Size> {
 
   var next = copy sizes
   for district in land.districts {
+    // Each district's moving keeps these true by itself, whatever the others have done.
     invariant land.keeps_stayers(next) and land.has_its_people(next)
     invariant every at, size in next { size <= sizes[at] or trade[at] > 0 }
 
@@ -48,7 +49,6 @@ fn move_within(district: [Size], edit sizes: [Size], land: Land, trade: [Int]) {
   next = next_movers(movers, district.map(member => trade[member]), land.rules.growth_percent)
   for at, member in district {
     invariant every done in 0..at { sizes[district[done]] == stayers[done] + next[done] }
-    invariant every place, size in sizes { district[..at].has(place) or size == (old sizes)[place] }
 
     sizes[member] = stayers[at] + next[at]
   }

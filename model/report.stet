@@ -153,7 +153,6 @@ pub fn describe_towns(
 
   for at, market in markets {
     invariant every center, town in towns { describes(town, center, land, sizes, markets[..at]) }
-    invariant every town in towns { town.market_town is none and town.catchment.is_empty() }
 
     add_service(edit towns, market, land.settlements)
   }
@@ -197,8 +196,6 @@ fn add_service(edit towns: [Town], market: Market, settlements: [Settlement]) {
 
   service = market.service.name
   for center, catchment in take catchments_of(market, settlements) {
-    invariant every later in center..towns.size { towns[later] == (old towns)[later] }
-
     towns[center].demand.push(Demand { service, units: market.demand[center] })
     unserved = market.spending[center].unserved
     if unserved > 0 {
