@@ -20,7 +20,7 @@
 - Expected trade is the whole units that the shop would get in this round, beside the rivals that are open when it decides. One that opens later in the round may still take some. It's exact to the unit, however long that takes on a map without ranges.
 - A shop whose rounds are up closes unless it now expects to meet its threshold, as when a rival has just closed.
 - Without movers, a center's growth doesn't add to its demand. Size only draws customers.
-- Each settlement rounds its own shares, and no remainder is carried to another round or settlement.
+- No remainder of a share is carried to another round or settlement.
 - A market town is always larger than its customers' homes. A village with the only shop for two larger neighbors has them in its shop's catchment, but not in its own.
 - Ties follow the order in which settlements were given. Of two centers of one size, the earlier decides to open first and to close last. Of two that are owed the same fraction of a unit, the earlier gets the odd one.
 - Shares are rounded by largest remainder, so a settlement with one unit of demand always takes it to the strongest pull. Remainders count as equal if they're within one part in 2^48 of the settlement's largest share.
@@ -32,16 +32,8 @@
 - Settlements of one size share a rank. A tie for market town goes to the larger center.
 - Shifts with the same gain in size are in the order of the report with the road. A change in a shop's trade alone isn't a shift.
 - A printed comparison shows a change in each of its rows. It gives unserved demand as a total, but by service where the total is the same and the services differ.
-- Before the first round, a report shows all demand as unserved. After `add_road`, it describes the old roads until a round is played.
+- Before the first round, a report shows demand as it was given, and all of it as unserved. After `add_road`, it describes the old roads until a round is played.
 - A map is refused if its total demand, or the size that all of it would give one center, is over 2^56.
-
-With movers, which is an optional percentage from 0 to 99:
-- That percentage of each settlement's starting size, rounded down, are movers. The rest stay for good.
-- A district is all the settlements that roads join, at any cost, whatever the services' ranges. A new road counts from the next round.
-- Moving replaces growth. A settlement's due is its share of its district's movers, by the last round's trade in all services. One with more movers than that loses the growth percentage of the excess, rounded up, and those who left are shared by how many each settlement lacks. Nobody moves in a district that had no trade.
-- Both sharings are by largest remainder, and exact at any size. A tie goes to the settlement that was given earlier.
-- A region isn't settled while anyone would move.
-- After the moving, a settlement's demand is the given demand times its size over its starting size, to the nearest unit, a half up. The whole round uses that demand.
-- A map is also refused if a settlement's demand for a service would pass 2^32 - 1 with every mover on the map living there, whether or not roads lead there.
-- A report gives each settlement's gain or loss since the start, its demand in the latest round, and the people who moved in that round. A comparison gives the sum of its shifts' gains in size. Without the rule, these counts are 0 even where centers grow.
-- The column "Moved" and the line "People moved by the road" are printed whenever the rule is set, even at 0 percent or with no shifts, and never without it.
+- The movers' limit on demand counts every mover on the map, whether or not roads lead there, and applies to the rounded demand.
+- The column "Moved" and the line "People moved by the road" are printed whenever the rule is set, even at 0 percent or with no shifts, and never without it. "Moved" is blank for no gain or loss.
+- A settled region's report gives the people who moved in its last round, which may be more than 0.

@@ -53,16 +53,18 @@ The second grows 24 by 24 villages from seed 1, and draws the towns and cities t
 | `Region.new(settlements, roads, services, rules)` | Starts a map with no services open. `rules` is optional. It fails with a `Problem`, as for an unknown or repeated name. |
 | `play_round()` | Plays one round, and returns its openings and closings. |
 | `run(max_rounds)` | The same, until nothing more would change or the rounds run out. `is_settled` says which. |
-| `report()` | Returns a `Town` for each settlement, largest first: its size, rank, tier, shops, unserved demand, market town and catchment. |
+| `report()` | Returns a `Town` for each settlement, largest first: its size, rank, tier, shops, demand, unserved demand, market town and catchment. |
 | `try_road(road, max_rounds)` | Runs one copy with the road and one without, and returns both reports and the `shifts` between them. |
 | `add_road(road)` | Builds the road. |
 
-A settlement's `demand` is the units that it wants of each service in each round, and `demand_by_service` overrides that by name. Sizes, demands and costs are whole numbers up to 2^32 - 1. A number outside its range is a panic, so check outside data with `Amount.of(n)` or `PositiveAmount.of(n)`.
+A settlement's `demand` is the units that it wants of each service in each round, and `demand_by_service` overrides that by name. Sizes, demands and costs are whole numbers up to 2^32 - 1. A number outside its range is a panic, so check outside data with `Amount.of(n)`, `PositiveAmount.of(n)` or `MoverPercent.of(n)`.
+
+**Count demand in small units,** such as loaves and not cartloads. Each settlement rounds to whole units by itself, so rounding adds up where settlements want only a few. 100 hamlets that each want one unit, between towns of 510 and 490, send all 100 to the larger.
 
 There are two kinds of catchment. A shop's lists the units that each settlement brought it. A town's lists the settlements whose *market town* it is, which is the larger place that gets the most of their visits.
 
 ## A round
-1. **Centers grow or shrink** toward their starting size plus the people that their last round's trade supports.
+1. **Centers grow or shrink** toward their starting size plus the people that their last round's trade supports. With [movers](#movers), people move instead.
 2. **Services close.** A shop that has fallen short for `patience` rounds in a row (3 by default) closes, unless it now expects to meet its threshold. The smallest centers decide first.
 3. **Services open** where the trade that they expect meets the threshold. The largest centers decide first, and each knows of those before it.
 4. **Customers divide their visits** among the shops that roads reach within the service's `range` (any distance by default), in whole units, in proportion to each one's pull. With no such shop, their demand is unserved.
@@ -75,32 +77,90 @@ A center's pull is `size^size_exponent / (local_trip_cost + cheapest cost by roa
 | `distance_exponent` | 2 | From 0 to 10. Higher values keep customers near home. |
 | `local_trip_cost` | 1 | What shopping at home costs, in your roads' unit. Try half a typical road. |
 | `people_per_100_trade` | 20 | The people that 100 units of trade a round support. |
-| `growth_percent` | 25 | How much of the gap to its supported size a center closes in a round. |
+| `growth_percent` | 25 | How much of the gap to its supported size a center closes in a round. With movers, how much of its excess leaves. |
 | `town_size`, `city_size` | 1,000 and 5,000 | The sizes at which those tiers begin. |
+| `mover_percent` | none | From 0 to 99. How much of each settlement's starting size is free to move. |
 
 The same inputs always give the same history. A few maps never settle: an odd unit may go back and forth between two centers, or a shop at the edge of its threshold may keep opening and closing.
 
 **Give every service a range on a map of more than a few hundred settlements.** Memory grows with the pairs of settlements that are within range of each other, and a round's time with those pairs times the shops that each settlement can reach. With no ranges, that's the cube of the number of settlements: 100 rounds of four services take about 3 s for 400, and nearly 4 minutes for 1,600. The countryside example has ranges, and takes about 2.5 s for 2,500 villages, and 17 s and 110 MB for 10,000. These times are for one core.
+
+## Movers
+By default, a center's new people come from nowhere and buy nothing. Set `mover_percent`, and they come from other settlements and bring their demand with them.
+
+```stet
+import local/markettowns { Region, Road, Rules, Service, Settlement }
+
+fn main() {
+  settlements = [
+    Settlement { name: "Ash", size: 800, demand: 800 },
+    Settlement { name: "Elm", size: 200, demand: 200 },
+    Settlement { name: "Oak", size: 300, demand: 300 },
+  ]
+  roads = [Road { from: "Ash", to: "Elm", cost: 3 }]
+  services = [Service { name: "baker", threshold: 600, range: 5 }]
+
+  var region = Region.new(settlements, roads, services, Rules { mover_percent: 50 })
+  region.run(max_rounds: 100)
+  Console.print("{region.report()}\n")
+  Console.print("{region.try_road(Road { from: "Elm", to: "Oak", cost: 40 }, max_rounds: 100)}")
+}
+```
+```text
+After 15 rounds (settled)
+Rank  Name  Tier     Size  Moved  Unserved  Services  Catchment
+   1  Ash   village   900   +100         0  baker     Elm
+   2  Oak   village   300              300
+   3  Elm   village   100   -100         0
+
+Without the road, after 15 rounds (settled): 300 unserved a round
+With the road, after 30 rounds (settled): 150 unserved a round
+People moved by the road: 150
+Name  Size         Rank  Tier             Unserved    Services  Catchment  Market town
+Ash   900 -> 1050  1     village -> town  0
+Oak   300 -> 150   2     village          300 -> 150
+```
+
+That percentage of each settlement's starting size, rounded down, are *movers*, and the rest stay for good. Sizes then change only by moving, so `people_per_100_trade` plays no part in growth. People move within a *district*, which is all the settlements that roads join, at any cost and whatever the services' ranges. A new road counts from the next round.
+
+Moving is a round's first step. In each district:
+1. All its movers are shared among its settlements, in proportion to their trade in the last round, all services together. That's each one's *due*. If the district had no trade, nobody moves.
+2. A settlement with more movers than its due loses `growth_percent` of the excess, rounded up.
+3. Those who left are shared among the settlements with fewer than their due, in proportion to how many each lacks.
+
+Both sharings are by largest remainder, and exact at any size. A tie goes to the settlement that was given earlier. A region isn't settled while anyone would move.
+
+**Demand follows people.** After the moving, a settlement's demand for each service is the demand that you gave, times its size, over its starting size, rounded to the nearest unit with a half going up. The rest of the round uses that demand. `Region.new` fails with `too_much_demand` if one such demand would pass 2^32 - 1 with every mover on the map living there.
+
+| To find | Read | Without movers |
+|-|-|-|
+| The people that a settlement has gained since the start, which is negative for a loss | `town.moved` | 0 |
+| Its demand in the latest round | `town.demand`, or `town.demand_for(service)` | As you gave it |
+| The people who moved in the latest round | `report.people_moved` | 0 |
+| The people that a road moves, which is the sum of its shifts' gains in size | `comparison.people_moved()` | 0 |
+
+A round takes about as long with movers as without, though a map may need more rounds to settle.
 
 ## What's proved
 These hold for every map, in every call of a `Region` that finishes. The claims are in markettowns.stet.
 
 | About | What's proved | Where the proof stops |
 |-|-|-|
-| Demand | Every unit that you gave for a service goes to one center or is unserved, and a center's trade is exactly the units that went to it. A report's catchments and unserved units add up to that demand, for each settlement and service. | The size of each share is only tested. |
+| Demand | A round's demand for a service is what you gave, or with movers, that amount scaled to the settlement's size and rounded as above. Every unit of it goes to one center or is unserved, and a center's trade is exactly the units that went to it. A report's catchments and unserved units add up to that demand, for each settlement and service. | The size of each share is only tested. |
 | Reach | Customers only visit open shops that your roads lead to within the service's range, and go unserved only if there are none. The cost that's used for a trip is that of its cheapest route. | The formula that turns a size and a cost into a pull is only tested. |
 | Opening | A shop opens only when its expected trade meets the threshold. That figure is the trade that it would get beside the shops that are open when it decides, by the same rule that divides real trade. | That a shop does open when it could, and the order in which centers decide, are only tested. |
 | Closing | A shop closes only after its trade was below the threshold for `patience` rounds in a row, and only if it would be again. | That a failing shop does close is only tested. |
-| Growth | Each round takes a center toward the size that its last trade supports, and not past it. No settlement is ever smaller than it started. | The size of the step is only tested. |
+| Growth | Without movers, each round takes a center toward the size that its last trade supports, and not past it, and no settlement is ever smaller than it started. | The size of the step is only tested. |
+| Moving | With movers, each district always has exactly the people that its settlements started with, even as you add roads. A settlement gains people only after a round in which it had trade, and never has fewer than those who stay for good. A round's count of people moved is the sum of the settlements' losses. | That anyone does move, how many and where to, and that a region isn't settled while anyone would, are only tested. |
 | Events | Each event names a shop that opened or closed in that round, and each shop that did has exactly one. An opening has its true expected trade. `run` returns the events of all its rounds, and stops early only if `is_settled`. | Their order within a round, and that a settled region stays as it is, are only tested. |
-| Reports | Each settlement is listed once, largest first, with its own size, rank, tier, shops and unserved demand. A market town is a larger place, and no other larger place gets more of the settlement's visits. A settlement has one if it visits any larger place, and is then in that town's catchment and no other's. | How ties are broken, and that a settlement which visits no larger place has no market town, are only tested. |
+| Reports | Each settlement is listed once, largest first, with its own size, gain or loss by moving, rank, tier, shops, demand and unserved demand. A market town is a larger place, and no other larger place gets more of the settlement's visits. A settlement has one if it visits any larger place, and is then in that town's catchment and no other's. | How ties are broken, and that a settlement which visits no larger place has no market town, are only tested. |
 | Roads | `add_road` adds just that road to those that are there, and the region then isn't settled. It refuses a road only for an unknown name, and then changes nothing. No call changes your settlements, services or rules. | What `try_road` returns is only tested. It can't change the region, which it only reads. |
 
 ## What's only tested
-Generated maps are compared round by round with a plain version of the rules, in tests/plain.tests. They have whole and fractional exponents, and cover both of `try_road`'s futures and the shifts between them. Shares and their ties are also compared with exact whole-number ones, in tests/ties.tests. Besides the table's last column, these are only tested:
+Generated maps are compared round by round with a plain version of the rules, in tests/plain.tests. They have whole and fractional exponents, with and without movers, and cover both of `try_road`'s futures and the shifts between them. Shares and their ties are also compared with exact whole-number ones, in tests/ties.tests, and so are the sharings of movers, in model/moving.tests. Besides the table's last column, these are only tested:
 - That a center which is at least as large and as near never gets fewer visits, apart from the odd unit in a tie.
 - That the quick bound which rules out hopeless openings is never too low.
-- Which inputs `Region.new` accepts, the text that's printed, and the methods that read a report or a shift, such as `town` and `unserved`.
-- That calls finish, apart from the search for routes, and that they don't panic. The tests include the largest amounts, a center of size 2^56, and a map of 2,500 settlements.
+- Which inputs `Region.new` accepts, the text that's printed, and the methods that read a report, a comparison or a shift, such as `town` and `unserved`.
+- That calls finish, apart from the search for routes, and that they don't panic. The tests include the largest amounts, a center of size 2^56, and a map of 2,500 settlements, with and without movers.
 
 Indexes and arithmetic that the compiler can't prove safe are checked at run time. Shares are worked out in floats, so each division also checks that rounding them down leaves from none to one unit a shop to hand out. The proof about demand rests on that check.

@@ -1,6 +1,6 @@
 // The README's examples print what it says.
 
-import markettowns { Region, Road, Service, Settlement }
+import markettowns { Region, Road, Rules, Service, Settlement }
 
 test "the example without movers" {
   settlements = [
@@ -31,5 +31,33 @@ test "the example without movers" {
     Ash   905 -> 1147  1     village -> town  500 -> 0  +bookbinder  +Oak
     Oak   480          2     village          400 -> 0                          none -> Ash
     Elm   354 -> 352   3     village          300 -> 0
+    """
+}
+
+test "the example with movers" {
+  settlements = [
+    Settlement { name: "Ash", size: 800, demand: 800 },
+    Settlement { name: "Elm", size: 200, demand: 200 },
+    Settlement { name: "Oak", size: 300, demand: 300 },
+  ]
+  roads = [Road { from: "Ash", to: "Elm", cost: 3 }]
+  services = [Service { name: "baker", threshold: 600, range: 5 }]
+
+  var region = Region.new(settlements, roads, services, Rules { mover_percent: 50 })
+  region.run(max_rounds: 100)
+  effect = region.try_road(Road { from: "Elm", to: "Oak", cost: 40 }, max_rounds: 100)
+  expect "{region.report()}\n\n{effect}" == """
+    After 15 rounds (settled)
+    Rank  Name  Tier     Size  Moved  Unserved  Services  Catchment
+       1  Ash   village   900   +100         0  baker     Elm
+       2  Oak   village   300              300
+       3  Elm   village   100   -100         0
+
+    Without the road, after 15 rounds (settled): 300 unserved a round
+    With the road, after 30 rounds (settled): 150 unserved a round
+    People moved by the road: 150
+    Name  Size         Rank  Tier             Unserved    Services  Catchment  Market town
+    Ash   900 -> 1050  1     village -> town  0
+    Oak   300 -> 150   2     village          300 -> 150
     """
 }
