@@ -1,8 +1,7 @@
 # Notes
 
 ## Open questions about the spec
-- **Should `people_per_100_trade` still limit a map that has movers?** It plays no part in their growth, but the ticket's limit says "also refuse", so the older refusals stay. A map whose whole demand would support over 2^56 people is refused, though with movers nobody would be added. Setting the field to 0 avoids that.
-- **May the text of `too_much_demand` change?** It speaks of 2^56, which doesn't describe the movers' limit of 2^32 - 1. It's left alone, since text without the rule has to stay as it is. The alternative is a `Problem` of its own.
+- **Where do the other movers go when every settlement with trade is full?** The ticket shares them among the remaining settlements by their trade, but those have none. They can't be lost (rule 8), go to a full place (rule 10) or move to one without trade (rule 7). So they're shared by the movers that each remaining settlement has now, with the same rounding and ties. Each then gives up about the same part of its movers to fill the others, and the rest stay where they are.
 
 ## Rules that always hold
 1. Every whole unit of a round's demand goes to one reachable center or is recorded as unserved. None is lost, made up or counted twice.
@@ -14,6 +13,7 @@
 7. With movers, a settlement gains people only after a round in which it had trade, and never has fewer than those who stay for good.
 8. With movers, nobody is made or lost: each district always has exactly the people that its settlements started with.
 9. Trying a road changes nothing, and the differences that it shows come from the road alone.
+10. No settlement is ever larger than its largest size.
 
 ## Other rules that a user would notice
 - A shop is reachable if roads lead to it, at a total cost within the service's range if it has one.
@@ -33,7 +33,9 @@
 - Shifts with the same gain in size are in the order of the report with the road. A change in a shop's trade alone isn't a shift.
 - A printed comparison shows a change in each of its rows. It gives unserved demand as a total, but by service where the total is the same and the services differ.
 - Before the first round, a report shows demand as it was given, and all of it as unserved. After `add_road`, it describes the old roads until a round is played.
-- A map is refused if its total demand, or the size that all of it would give one center, is over 2^56.
+- A map is refused if its total demand, or the size that all of it would give one center, is over 2^56. That applies with movers too.
 - The movers' limit on demand counts every mover on the map, whether or not roads lead there, and applies to the rounded demand.
+- A map with a settlement that starts above its largest size is refused for that, even if it also has too much demand.
+- A due that's exactly a settlement's room isn't over it, so that settlement takes part in the next sharing. All the dues that are over in one sharing are cut to their rooms together, and stay so for that round.
 - The column "Moved" and the line "People moved by the road" are printed whenever the rule is set, even at 0 percent or with no shifts, and never without it. "Moved" is blank for no gain or loss.
 - A settled region's report gives the people who moved in its last round, which may be more than 0.
