@@ -252,6 +252,6 @@ test "a refusal says what to mend" {
     "there's no settlement named Yew",
     "there's no service named bakr",
     "city_size is less than town_size",
-    "this much demand could take a center's trade or size past 2^56",
+    "this much demand could take a center's trade or size past 2^56, or with movers, a settlement's demand past 2^32 - 1",
   ]
 }

@@ -113,7 +113,8 @@ Problem is Shown {
       :unknown_settlement(name) => "there's no settlement named {name}"
       :unknown_service(name) => "there's no service named {name}"
       :city_smaller_than_town => "city_size is less than town_size"
-      :too_much_demand => "this much demand could take a center's trade or size past 2^56"
+      :too_much_demand => "this much demand could take a center's trade or size past 2^56, "
+        + "or with movers, a settlement's demand past 2^32 - 1"
     }
   }
 }
