@@ -245,6 +245,7 @@ test "a refusal says what to mend" {
     :unknown_service("bakr"),
     :city_smaller_than_town,
     :too_much_demand,
+    :starts_above_largest_size("Ash"),
   ]
   expect problems.map(problem => "{problem}") == [
     "there are two settlements named Ash",
@@ -253,5 +254,6 @@ test "a refusal says what to mend" {
     "there's no service named bakr",
     "city_size is less than town_size",
     "this much demand could take a center's trade or size past 2^56, or with movers, a settlement's demand past 2^32 - 1",
+    "Ash starts above its largest size",
   ]
 }

@@ -22,7 +22,12 @@ pub data Settlement {
   // movers, this is at its starting size.
   demand: Amount,
   demand_by_service: Map<Text, Amount> = Map(),
+
+  // The most people that it can hold. With none, there's no limit.
+  largest_size: PositiveAmount? = none,
 }
+
+pub fn Settlement.can_hold(self, people: Size) -> Bool { people <= (@largest_size else people) }
 
 pub fn Settlement.demand_for(self, service: Str) -> Amount {
   claim result
@@ -104,6 +109,7 @@ pub type Problem =
   | unknown_service(Text)
   | city_smaller_than_town
   | too_much_demand
+  | starts_above_largest_size(Text)
 
 Problem is Shown {
   fn text(self) -> Text {
@@ -115,6 +121,7 @@ Problem is Shown {
       :city_smaller_than_town => "city_size is less than town_size"
       :too_much_demand => "this much demand could take a center's trade or size past 2^56, "
         + "or with movers, a settlement's demand past 2^32 - 1"
+      :starts_above_largest_size(name) => "{name} starts above its largest size"
     }
   }
 }

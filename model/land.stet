@@ -99,6 +99,7 @@ pub fn Land.new(settlements: [Settlement], roads: [Road], services: [Service], r
   if rules.city_size < rules.town_size { fail :city_smaller_than_town }
   numbers = number_settlements(settlements)
   check_service_names(settlements, services)
+  check_largest_sizes(settlements)
   check_total_demand(settlements, services, rules)
   check_demand_of_movers(settlements, services, rules)
 
@@ -178,6 +179,12 @@ fn check_service_names(settlements: [Settlement], services: [Service]) fails Pro
     for name, _ in settlement.demand_by_service {
       if not names.has(name) { fail :unknown_service(name) }
     }
+  }
+}
+
+fn check_largest_sizes(settlements: [Settlement]) fails Problem {
+  for settlement in settlements {
+    if not settlement.can_hold(settlement.size) { fail :starts_above_largest_size(settlement.name) }
   }
 }
 
