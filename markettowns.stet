@@ -137,7 +137,7 @@ pub fn Region.play_round(edit self) -> ignorable List<Event> {
   claim @round == old @round + 1 and identical(@land, old @land)
 
   // Without movers, a center only grows or shrinks toward the size that its last round's trade
-  // supports.
+  // supports, or its largest size if that's smaller.
   claim if not @land.rules.has_movers() { (old self).may_grow_to(@sizes) }
 
   // With them, a settlement only gains people after a round in which it had trade. Those who
@@ -302,14 +302,15 @@ fn order_by_size(sizes: [Size]) -> List<Size> {
   centers
 }
 
-// Whether each size is nearer to the one that its trade supports, unless it's there already, and
-// doesn't pass it.
+// Whether each size is nearer to its target, unless it's there already, and doesn't pass it. That's
+// the size that its trade supports, or its largest size if that's smaller.
 spec fn Region.may_grow_to(self, sizes: [Size]) -> Bool {
   sizes.size == @sizes.size and every center, size in @sizes {
     trade = @markets.sum(market => market.trade.get(center) else 0)
     supported = @land.settlements[center].size + trade * @land.rules.people_per_100_trade / 100
+    target = min(supported, @land.settlements[center].largest_size else supported)
     next = sizes[center]
-    size < next <= supported or supported <= next < size or size == next == supported
+    size < next <= target or target <= next < size or size == next == target
   }
 }
 
@@ -328,9 +329,11 @@ fn Region.next_sizes(self) -> List<Size> {
   if @land.rules.has_movers() { return moving.next_sizes(@land, @sizes, trade) }
 
   List.filled_by(@sizes.size, center => {
-    supported = growth.supported_size(@land.settlements[center].size, trade[center], @land.rules)
+    settlement = @land.settlements[center]
+    supported = growth.supported_size(settlement.size, trade[center], @land.rules)
       else panic("Land.new checked that any center could take all the trade")
-    growth.next_size(@sizes[center], supported, @land.rules.growth_percent)
+    target = min(supported, settlement.largest_size else supported)
+    growth.next_size(@sizes[center], target, @land.rules.growth_percent)
   })
 }
 

@@ -1,6 +1,6 @@
 // Follows small maps whose settlements have largest sizes, as a user would see them.
 
-import markettowns { PositiveAmount, Region, Road, Rules, Service, Settlement }
+import markettowns { PositiveAmount, Region, Report, Road, Rules, Service, Settlement }
 
 // The README's first example, which has no movers.
 fn first_map(ash_at_most: PositiveAmount?) -> Region {
@@ -15,6 +15,23 @@ fn first_map(ash_at_most: PositiveAmount?) -> Region {
   ]
 
   Region.new(settlements, [Road { from: "Ash", to: "Elm", cost: 3 }], services)
+}
+
+// The sizes, in order of name.
+fn sizes(report: Report) -> List<Size> {
+  report.towns.sorted_by(town => town.name).map(town => town.size)
+}
+
+fn play_for_sizes(edit region: Region) -> List<Size> {
+  region.play_round()
+  sizes(region.report())
+}
+
+// The round after which it's settled, and the sizes then.
+fn settle(edit region: Region) -> (Size, List<Size>) {
+  region.run(100)
+  expect region.is_settled
+  (region.round, sizes(region.report()))
 }
 
 test "a settlement may start at its largest size, but not above it" {
@@ -41,4 +58,37 @@ test "the limits on demand ignore largest sizes" {
   hungry = Settlement { ..ash, demand: 0xffff_ffff }
   rules = Rules { people_per_100_trade: 0xffff_ffff, mover_percent: each(none, some(0)) }
   expect Region.new([hungry], [], services, rules) fails :too_much_demand
+}
+
+test "a walled town takes its usual step toward its largest size" {
+  var region = first_map(850)
+  for size in [800, 813, 823, 830] { expect play_for_sizes(edit region)[0] == size }
+
+  expect settle(edit region) == (14, [850, 354, 480])
+  expect region.report().town("Ash")?.shop("baker")?.trade == 526
+}
+
+test "a town that starts full never grows, and still trades" {
+  var region = first_map(800)
+  expect region.play_round().any(event => "{event}".starts_with("round 1: Ash's baker opens"))
+  for _ in 2..=14 {
+    expect not region.is_settled and sizes(region.report())[0] == 800
+    region.play_round()
+  }
+
+  expect region.is_settled and sizes(region.report()) == [800, 355, 480]
+}
+
+test "trying a road keeps the largest sizes" {
+  var region = first_map(999)
+  expect settle(edit region) == (15, [905, 354, 480])
+
+  future = region.try_road(Road { from: "Elm", to: "Oak", cost: 2 }, 100).with_road
+  expect future.is_settled and future.round == 30 and sizes(future) == [999, 353, 480]
+  expect future.towns[0].tier == :village and future.towns[0].services() == ["baker", "bookbinder"]
+}
+
+test "the future without the road keeps them too" {
+  effect = first_map(850).try_road(Road { from: "Elm", to: "Oak", cost: 2 }, 100)
+  expect sizes(effect.without_road) == [850, 354, 480] and sizes(effect.with_road)[0] == 850
 }
