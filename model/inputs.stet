@@ -60,6 +60,11 @@ pub fn Settlement.stayers(self, rules: Rules) -> PositiveAmount {
   @size - @size * (rules.mover_percent else 0) / 100
 }
 
+// The most movers that it can hold. It's none if there's no limit.
+pub fn Settlement.room(self, rules: Rules) -> Size? {
+  @largest_size.map(largest => Size(largest - @stayers(rules)))
+}
+
 // A road costs the same in both directions, in any unit that you like.
 pub data Road { from: Text, to: Text, cost: Amount }
 

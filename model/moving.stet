@@ -46,7 +46,9 @@ fn move_within(district: [Size], edit sizes: [Size], land: Land, trade: [Int]) {
 
   stayers = district.map(member => land.settlements[member].stayers(land.rules))
   movers = List.filled_by(district.size, at => Size(sizes[district[at]] - stayers[at]))
-  next = next_movers(movers, district.map(member => trade[member]), land.rules.growth_percent)
+  rooms = district.map(member => land.settlements[member].room(land.rules))
+  next =
+    next_movers(movers, rooms, district.map(member => trade[member]), land.rules.growth_percent)
   for at, member in district {
     invariant every done in 0..at { sizes[district[done]] == stayers[done] + next[done] }
 
@@ -65,15 +67,15 @@ pub fn people_moved(before: [Size], after: [Size]) -> Size {
 }
 
 // The movers that each of a district's settlements has after one round of moving, given those that
-// it has now and its trade in the last round.
-fn next_movers(movers: [Size], trade: [Int], percent: Percent) -> List<Size> {
-  require trade.size == movers.size
+// it has now, its room and its trade in the last round.
+fn next_movers(movers: [Size], rooms: [Size?], trade: [Int], percent: Percent) -> List<Size> {
+  require rooms.size == movers.size, trade.size == movers.size
 
   claim result.size == movers.size and result.sum() == movers.sum()
   claim every at, people in result { people <= movers[at] or trade[at] > 0 }
 
   if trade.all(units => units == 0) { return movers }
-  dues = share_out(movers.sum(), trade)
+  dues = find_dues(movers, rooms, trade)
 
   kept = List.filled_by(movers.size, at => {
     growth.next_size(movers[at], min(movers[at], dues[at]), percent)
@@ -86,6 +88,31 @@ fn next_movers(movers: [Size], trade: [Int], percent: Percent) -> List<Size> {
   arrivals = share_out(leaving, lacks)
   List.filled_by(movers.size, at => Size(kept[at] + arrivals[at]))
 }
+
+// Shares the movers by trade. A settlement whose due is over its room gets just its room, and the
+// other movers are shared afresh, until no due is over.
+fn find_dues(movers: [Size], rooms: [Size?], trade: [Int]) -> List<Size> {
+  var dues = share_out(movers.sum(), trade), is_full = List.filled(movers.size, false)
+  loop {
+    is_over = List.filled_by(movers.size, at => not fits(dues[at], rooms[at]))
+    if not is_over.has(true) { return dues }
+    is_full = List.filled_by(movers.size, at => is_full[at] or is_over[at])
+
+    fixed = List.filled_by(movers.size, at => if is_full[at] { rooms[at] else 0 } else { 0 })
+    var weights = List.filled_by(movers.size, at => if is_full[at] { 0 } else { trade[at] })
+
+    // Once every place with trade is full, the other movers have nowhere to go. Sharing them by
+    // where they live now gives no place more than it has.
+    if weights.all(weight => weight == 0) {
+      weights = List.filled_by(movers.size, at => if is_full[at] { 0 } else { Int(movers[at]) })
+    }
+
+    shares = share_out(movers.sum() - fixed.sum(), weights)
+    dues = List.filled_by(movers.size, at => Size(fixed[at] + shares[at]))
+  }
+}
+
+fn fits(movers: Size, room: Size?) -> Bool { movers <= (room else movers) }
 
 // Shares by largest remainder, and gives a tie to the earlier. Unlike the shares of visits, these
 // are worked out in whole numbers, so they're exact at any size.

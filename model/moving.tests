@@ -1,31 +1,52 @@
+fn move_freely(movers: [Size], trade: [Int], percent: Percent) -> List<Size> {
+  next_movers(movers, List.filled(movers.size, none), trade, percent)
+}
+
 test "a settlement loses a part of its excess, rounded up" {
-  expect next_movers([400, 100], [1_000, 0], 25) == [425, 75]
-  expect next_movers([425, 75], [1_000, 0], 25) == [444, 56]
-  expect next_movers([499, 1], [1_000, 0], 1) == [500, 0]
-  expect next_movers([400, 100], [1, 1], 100) == [250, 250]
+  expect move_freely([400, 100], [1_000, 0], 25) == [425, 75]
+  expect move_freely([425, 75], [1_000, 0], 25) == [444, 56]
+  expect move_freely([499, 1], [1_000, 0], 1) == [500, 0]
+  expect move_freely([400, 100], [1, 1], 100) == [250, 250]
 }
 
 test "those who left are shared by what each settlement lacks, and not by its trade" {
   // The dues are 0, 160 and 40.
-  expect next_movers([40, 150, 10], [0, 80, 20], 50) == [20, 155, 25]
+  expect move_freely([40, 150, 10], [0, 80, 20], 50) == [20, 155, 25]
 }
 
 test "nobody moves if there was no trade, or if each settlement has its due" {
-  expect next_movers([400, 100], each([0, 0], [8, 2]), 25) == [400, 100]
-  expect next_movers([0, 0], [5, 0], 25) == [0, 0]
+  expect move_freely([400, 100], each([0, 0], [8, 2]), 25) == [400, 100]
+  expect move_freely([0, 0], [5, 0], 25) == [0, 0]
 }
 
 test "a tie goes to the earlier settlement, in both sharings" {
-  expect next_movers([0, 0, 5], [1, 1, 0], 100) == [3, 2, 0]
-  expect next_movers([0, 0, 4], [1, 1, 0], 25) == [1, 0, 3]
+  expect move_freely([0, 0, 5], [1, 1, 0], 100) == [3, 2, 0]
+  expect move_freely([0, 0, 4], [1, 1, 0], 25) == [1, 0, 3]
 }
 
 test "shares are exact beyond what a float or a 64-bit product holds" {
   half = 1 << 55
-  expect next_movers([1, 0], [half - 1, half], 100) == [0, 1]
-  expect next_movers([0, 0, half + 1], [half - 1, half, 0], 100) == [half / 2, half / 2 + 1, 0]
-  expect next_movers([0, 0, 2 * half - 1], [half - 1, half, 0], 1)
+  expect move_freely([1, 0], [half - 1, half], 100) == [0, 1]
+  expect move_freely([0, 0, half + 1], [half - 1, half, 0], 100) == [half / 2, half / 2 + 1, 0]
+  expect move_freely([0, 0, 2 * half - 1], [half - 1, half, 0], 1)
     == [360_287_970_189_640, 360_287_970_189_640, 2 * half - 1 - 720_575_940_379_280]
+}
+
+test "movers that a full settlement can't hold are shared afresh, until no due is over" {
+  (movers, trade): (List<Size>, List<Int>) = ([400, 200, 150, 100], [800, 400, 300, 0])
+  expect find_dues(movers, [420, none, none, none], trade) == [420, 246, 184, 0]
+  expect find_dues(movers, [420, 240, none, none], trade) == [420, 240, 190, 0]
+}
+
+test "a due that's exactly the room isn't over, and is shared afresh with the rest" {
+  // The first dues are 1 each, of which only the second is over.
+  expect find_dues([1, 0, 0, 3], [1, 0, none, none], [1, 1, 3, 3]) == [0, 0, 2, 2]
+}
+
+test "once every place with trade is full, the other movers are shared by where they live" {
+  expect find_dues([400, 200, 100], [430, 200, none], [9, 0, 0]) == [430, 180, 90]
+  expect find_dues([400, 200, 100], [400, 200, 100], [9, 0, 0]) == [400, 200, 100]
+  expect find_dues([0, 5, 5], [1, none, none], [9, 0, 0]) == [1, 5, 4]
 }
 
 // The shares of `people`, from products that an i128 holds whole.
@@ -53,7 +74,7 @@ test "moving follows the rule to the person, for large numbers too" (
   gaps = List.filled_by(places.size, at => dues[at] - movers[at])
   losses = gaps.map(gap => (max(-gap, 0) * percent + 99) / 100)
   gains = exact_shares(losses.sum(), gaps.map(gap => max(gap, 0)))
-  next = next_movers(movers, trade, percent)
+  next = move_freely(movers, trade, percent)
   expect next == List.filled_by(places.size, at => Size(movers[at] - losses[at] + gains[at]))
 
   // Nobody moves on past the due, which would have people going back and forth.

@@ -1,6 +1,6 @@
 // Follows small maps whose settlements have largest sizes, as a user would see them.
 
-import markettowns { PositiveAmount, Region, Report, Road, Rules, Service, Settlement }
+import markettowns { Percent, PositiveAmount, Region, Report, Road, Rules, Service, Settlement }
 
 // The README's first example, which has no movers.
 fn first_map(ash_at_most: PositiveAmount?) -> Region {
@@ -91,4 +91,59 @@ test "trying a road keeps the largest sizes" {
 test "the future without the road keeps them too" {
   effect = first_map(850).try_road(Road { from: "Elm", to: "Oak", cost: 2 }, 100)
   expect sizes(effect.without_road) == [850, 354, 480] and sizes(effect.with_road)[0] == 850
+}
+
+// Ash, Elm, Fir and Oak along one road, with these largest sizes. All but Oak open a baker.
+fn row(at_most: [PositiveAmount?], growth_percent: Percent = 25) -> Region {
+  names = ["Ash", "Elm", "Fir", "Oak"]
+  starts = [800, 400, 300, 200]
+  settlements = List.filled_by(4, at => {
+    Settlement { name: names[at], size: starts[at], demand: starts[at], largest_size: at_most[at] }
+  })
+
+  roads = List.filled_by(3, at => Road { from: names[at], to: names[at + 1], cost: 3 })
+  services = [Service { name: "baker", threshold: 250, range: 0 }]
+  Region.new(settlements, roads, services, Rules { mover_percent: 50, growth_percent })
+}
+
+test "movers go to the other towns" {
+  var region = row([820, none, none, none])
+  expect region.play_round().map(event => "{event}") == [
+    "round 1: Ash's baker opens, expecting 800",
+    "round 1: Elm's baker opens, expecting 400",
+    "round 1: Fir's baker opens, expecting 300",
+  ]
+  expect play_for_sizes(edit region) == [805, 412, 308, 175]
+  expect settle(edit region) == (15, [820, 446, 334, 100])
+}
+
+test "a second town fills" {
+  var region = row([820, 440, none, none])
+  region.play_round()
+  expect play_for_sizes(edit region) == [805, 410, 310, 175]
+  expect settle(edit region) == (15, [820, 440, 340, 100])
+
+  var hasty = row([820, 440, none, none], growth_percent: 100)
+  expect settle(edit hasty) == (2, [820, 440, 340, 100])
+}
+
+test "a largest size that plays no part changes nothing" {
+  var region = row([none, none, none, 200]), unlimited = row([none, none, none, none])
+  for _ in 1..=15 {
+    expect region.play_round() == unlimited.play_round() and region.report() == unlimited.report()
+  }
+
+  expect settle(edit region) == (15, [854, 426, 320, 100])
+}
+
+test "when every town with trade is full, the other movers stay where they are" {
+  var region = row([820, 410, 310, each(none, some(200))])
+  region.play_round()
+  expect play_for_sizes(edit region) == [805, 403, 302, 190]
+  expect settle(edit region).1 == [820, 410, 310, 160]
+}
+
+test "nobody moves if every settlement starts full" {
+  var region = row([800, 400, 300, 200])
+  expect settle(edit region) == (2, [800, 400, 300, 200]) and region.report().people_moved == 0
 }
