@@ -23,6 +23,9 @@ pub fn next_sizes(land: Land, sizes: [Size], trade: [Int]) -> List<Size> {
     invariant land.keeps_stayers(next) and land.has_its_people(next)
     invariant every at, size in next { size <= sizes[at] or trade[at] > 0 }
 
+    // Nobody can move here, and a map may have very many such districts.
+    if district.size == 1 { continue }
+
     spec before = next
     move_within(district, edit next, land, trade)
     prove every group: Set<Int> {
@@ -70,6 +73,7 @@ pub fn people_moved(before: [Size], after: [Size]) -> Size {
 // it has now, its room and its trade in the last round.
 fn next_movers(movers: [Size], rooms: [Size?], trade: [Int], percent: Percent) -> List<Size> {
   require rooms.size == movers.size, trade.size == movers.size
+  proved require all_fit(movers, rooms)
 
   claim result.size == movers.size and result.sum() == movers.sum()
   claim every at, people in result { people <= movers[at] or trade[at] > 0 }
@@ -92,24 +96,40 @@ fn next_movers(movers: [Size], rooms: [Size?], trade: [Int], percent: Percent) -
 // Shares the movers by trade. A settlement whose due is over its room gets just its room, and the
 // other movers are shared afresh, until no due is over.
 fn find_dues(movers: [Size], rooms: [Size?], trade: [Int]) -> List<Size> {
-  var dues = share_out(movers.sum(), trade), is_full = List.filled(movers.size, false)
-  loop {
-    is_over = List.filled_by(movers.size, at => not fits(dues[at], rooms[at]))
-    if not is_over.has(true) { return dues }
-    is_full = List.filled_by(movers.size, at => is_full[at] or is_over[at])
+  var dues = share_out(movers.sum(), trade), fixed = List<Size?>.filled(movers.size, none)
+  while not all_fit(dues, rooms) {
+    fixed = List.filled_by(movers.size, at => if fits(dues[at], rooms[at]) {
+      fixed[at]
+    } else {
+      rooms[at]
+    })
 
-    fixed = List.filled_by(movers.size, at => if is_full[at] { rooms[at] else 0 } else { 0 })
-    var weights = List.filled_by(movers.size, at => if is_full[at] { 0 } else { trade[at] })
-
-    // Once every place with trade is full, the other movers have nowhere to go. Sharing them by
-    // where they live now gives no place more than it has.
-    if weights.all(weight => weight == 0) {
-      weights = List.filled_by(movers.size, at => if is_full[at] { 0 } else { Int(movers[at]) })
-    }
-
-    shares = share_out(movers.sum() - fixed.sum(), weights)
-    dues = List.filled_by(movers.size, at => Size(fixed[at] + shares[at]))
+    dues = share_afresh(movers, fixed, trade)
   }
+
+  dues
+}
+
+// The dues when some are fixed, and the other movers are shared among the remaining settlements.
+fn share_afresh(movers: [Size], fixed: [Size?], trade: [Int]) -> List<Size> {
+  var weights = List.filled_by(movers.size, at => if fixed[at] is none { trade[at] } else { 0 })
+
+  // Once every place with trade is full, the other movers have nowhere to go. Sharing them by where
+  // they live now gives no place more than it has.
+  if weights.all(weight => weight == 0) {
+    weights = List.filled_by(movers.size, at => if fixed[at] is none { Int(movers[at]) } else { 0 })
+  }
+
+  shares = share_out(movers.sum() - fixed.sum(due => due else 0), weights)
+  List.filled_by(movers.size, at => fixed[at] else shares[at])
+}
+
+fn all_fit(movers: [Size], rooms: [Size?]) -> Bool {
+  for at, room in rooms {
+    if not fits(movers[at], room) { return false }
+  }
+
+  true
 }
 
 fn fits(movers: Size, room: Size?) -> Bool { movers <= (room else movers) }

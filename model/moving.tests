@@ -82,3 +82,26 @@ test "moving follows the rule to the person, for large numbers too" (
     expect min(movers[at], due) <= next[at] <= max(movers[at], due)
   }
 }
+
+test "rooms hold, and no mover is lost or stuck, for large numbers too" (
+  places: List<(u32, u32?, u32)>,
+  percent: Percent,
+) {
+  movers = places.map(place => Size(place.0))
+  rooms = places.map(place => place.1.map(spare => Size(Int(place.0) + spare)))
+  trade = places.map(place => Int(place.2))
+
+  next = next_movers(movers, rooms, trade, percent)
+  expect next.sum() == movers.sum()
+  for at, people in next {
+    if rooms[at] is some(room) { expect people <= room }
+    expect people <= movers[at] or trade[at] > 0
+  }
+
+  // Somebody leaves a place without trade, so long as one with trade has room.
+  numbers = List.filled_by(places.size, at => at)
+  if numbers.any(at => trade[at] == 0 and movers[at] > 0)
+      and numbers.any(at => trade[at] > 0 and rooms[at] != some(movers[at])) {
+    expect numbers.any(at => trade[at] == 0 and next[at] < movers[at])
+  }
+}
