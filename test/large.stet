@@ -1,8 +1,11 @@
 // Plays a map of 2,500 settlements whose amounts are close to the largest allowed, with and without
 // a new road, and checks that the reports account for every unit of demand. It plays the map again
-// with movers, and then also checks that they account for every person.
+// with movers, and then also checks that they account for every person. It plays both again
+// with largest sizes, and checks that those hold.
 
-import markettowns { Amount, MoverPercent, Region, Report, Road, Rules, Service, Settlement }
+import markettowns {
+  Amount, MoverPercent, PositiveAmount, Region, Report, Road, Rules, Service, Settlement,
+}
 
 const side = 50
 const most = 0xffff_ffff
@@ -17,10 +20,20 @@ fn services(demand: Amount) -> List<Service> {
 
 fn starting_size(at: Int) -> Int { most - at * 7_919 % 1_000 * 1_000_000 }
 
-fn grid(demand: Amount, mover_percent: MoverPercent?) -> Region {
+// All but one settlement in seven are walled, at sizes from their own up to the largest allowed.
+fn wall(at: Int) -> PositiveAmount? {
+  if at % 7 == 0 {
+    none
+  } else {
+    PositiveAmount(min(starting_size(at) + at % 5 * 100_000_000, most))
+  }
+}
+
+fn grid(demand: Amount, mover_percent: MoverPercent?, has_walls: Bool) -> Region {
   var settlements = List<Settlement>(), roads = List<Road>()
   for at in 0..side * side {
-    settlements.push(Settlement { name: "{at}", size: starting_size(at), demand })
+    largest_size = if has_walls { wall(at) } else { none }
+    settlements.push(Settlement { name: "{at}", size: starting_size(at), demand, largest_size })
 
     if at % side > 0 {
       roads.push(Road { from: "{at}", to: "{at - 1}", cost: most })
@@ -70,21 +83,41 @@ fn check_people(report: Report) {
   if report.people_moved == 0 { panic("nobody moved") }
 }
 
-fn play(demand: Amount, mover_percent: MoverPercent?) {
-  var region = grid(demand, mover_percent)
+// Returns whether any walled settlement is larger than it started.
+fn check_walls(report: Report) -> ignorable Bool {
+  var has_grown = false
+  for town in report.towns {
+    at = town.name.to_int() else panic("each name is a number")
+    largest = wall(at) else continue
+    if town.size > largest { panic("a settlement is above its largest size") }
+    if town.size > starting_size(at) { has_grown = true }
+  }
+
+  has_grown
+}
+
+fn play(demand: Amount, mover_percent: MoverPercent?, has_walls: Bool) {
+  var region = grid(demand, mover_percent, has_walls)
   region.run(10)
+
+  // With movers, the open settlements go on to draw the trade away from the walled ones.
+  if has_walls and not check_walls(region.report()) { panic("no walled settlement grew") }
+
   effect = region.try_road(Road { from: "0", to: "1275", cost: 0 }, 10)
   for report in [effect.without_road, effect.with_road] {
     check_accounts(report, demand)
     if mover_percent is not none { check_people(report) }
+    if has_walls { check_walls(report) }
   }
 
   if effect.shifts.is_empty() { panic("the road shifted nothing") }
 }
 
 fn main() {
-  play(most, none)
+  for has_walls in [false, true] {
+    play(most, none, has_walls)
 
-  // All the movers would make the smallest settlement some 2,850 times as large.
-  play(most / 2_900, 99)
+    // All the movers would make the smallest settlement some 2,850 times as large.
+    play(most / 2_900, 99, has_walls)
+  }
 }
