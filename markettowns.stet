@@ -56,6 +56,8 @@ pub type Region {
   claim @sizes.size == @land.settlements.size
   // A settlement never has fewer than those who stay for good, which without movers is everyone.
   claim @land.keeps_stayers(@sizes)
+  // No settlement is ever larger than its largest size.
+  claim @land.can_hold(@sizes)
   // With movers, nobody is made or lost, or leaves a district. Without them, nobody moves.
   claim if @land.rules.has_movers() { @land.has_its_people(@sizes) } else { @people_moved == 0 }
   // Each service is played with the demand that each settlement has for it, at its present size.
@@ -321,7 +323,7 @@ spec fn Region.may_move_to(self, sizes: [Size]) -> Bool {
 }
 
 fn Region.next_sizes(self) -> List<Size> {
-  claim @land.keeps_stayers(result)
+  claim @land.keeps_stayers(result) and @land.can_hold(result)
   claim if @land.rules.has_movers() { @may_move_to(result) and @land.has_its_people(result) }
   claim if not @land.rules.has_movers() { @may_grow_to(result) }
 

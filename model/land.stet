@@ -64,6 +64,13 @@ pub spec fn Land.keeps_stayers(self, sizes: [Size]) -> Bool {
     and every at, size in sizes { size >= @settlements[at].stayers(@rules) }
 }
 
+// Whether no settlement is larger than its largest size.
+pub spec fn Land.can_hold(self, sizes: [Size]) -> Bool {
+  sizes.size == @settlements.size and every at, size in sizes {
+    if @settlements[at].largest_size is some(largest) { size <= largest }
+  }
+}
+
 // The people that a group of settlements has gained since the start, at these sizes.
 pub spec fn Land.gain(self, group: Set<Int>, sizes: [Size]) -> Int {
   range_list(0, @settlements.size).sum(at => {
@@ -91,6 +98,10 @@ pub fn Land.new(settlements: [Settlement], roads: [Road], services: [Service], r
   }
 
   claim if succeeds { result.roads == roads }
+  claim if succeeds {
+    every settlement in settlements { settlement.can_hold(settlement.size) }
+  }
+
   claim if succeeds { are_distinct(services.map(service => service.name)) }
   claim if succeeds {
     every service in services { covers(result.travel.range, service.range) }
@@ -203,12 +214,13 @@ fn check_total_demand(settlements: [Settlement], services: [Service], rules: Rul
 }
 
 // Each settlement has to be able to hold every mover on the map, since roads may be added later.
+// Like the limit above, this ignores largest sizes.
 fn check_demand_of_movers(settlements: [Settlement], services: [Service], rules: Rules)
     fails Problem {
   movers = settlements.sum(settlement => settlement.size - settlement.stayers(rules))
   for settlement in settlements {
-    largest = settlement.stayers(rules) + movers
-    if services.any(service => settlement.demand_at(largest, service.name, rules) is none) {
+    crowd = settlement.stayers(rules) + movers
+    if services.any(service => settlement.demand_at(crowd, service.name, rules) is none) {
       fail :too_much_demand
     }
   }

@@ -12,15 +12,15 @@ import ./sums { sum_in_any_order }
 // Every settlement's size after one round of moving. `trade` is its trade in the last round.
 pub fn next_sizes(land: Land, sizes: [Size], trade: [Int]) -> List<Size> {
   proved require land.keeps_stayers(sizes) and land.has_its_people(sizes)
-  proved require trade.size == sizes.size
+  proved require land.can_hold(sizes) and trade.size == sizes.size
 
-  claim land.keeps_stayers(result) and land.has_its_people(result)
+  claim land.keeps_stayers(result) and land.has_its_people(result) and land.can_hold(result)
   claim every at, size in result { size <= sizes[at] or trade[at] > 0 }
 
   var next = copy sizes
   for district in land.districts {
     // Each district's moving keeps these true by itself, whatever the others have done.
-    invariant land.keeps_stayers(next) and land.has_its_people(next)
+    invariant land.keeps_stayers(next) and land.has_its_people(next) and land.can_hold(next)
     invariant every at, size in next { size <= sizes[at] or trade[at] > 0 }
 
     // Nobody can move here, and a map may have very many such districts.
@@ -41,9 +41,9 @@ pub fn next_sizes(land: Land, sizes: [Size], trade: [Int]) -> List<Size> {
 
 fn move_within(district: [Size], edit sizes: [Size], land: Land, trade: [Int]) {
   proved require land.keeps_stayers(sizes) and are_in_order(district, sizes.size)
-  proved require trade.size == sizes.size
+  proved require land.can_hold(sizes) and trade.size == sizes.size
 
-  claim land.keeps_stayers(sizes)
+  claim land.keeps_stayers(sizes) and land.can_hold(sizes)
   claim every at, size in sizes { size <= (old sizes)[at] or trade[at] > 0 }
   claim only_moves_within(district, old sizes, sizes)
 
@@ -76,6 +76,7 @@ fn next_movers(movers: [Size], rooms: [Size?], trade: [Int], percent: Percent) -
   proved require all_fit(movers, rooms)
 
   claim result.size == movers.size and result.sum() == movers.sum()
+  claim all_fit(result, rooms)
   claim every at, people in result { people <= movers[at] or trade[at] > 0 }
 
   if trade.all(units => units == 0) { return movers }
@@ -89,6 +90,8 @@ fn next_movers(movers: [Size], rooms: [Size?], trade: [Int], percent: Percent) -
   if leaving == 0 { return movers }
 
   lacks = List.filled_by(movers.size, at => max(dues[at] - movers[at], 0))
+  prove every n in 0..=movers.size { dues[..n].sum() - kept[..n].sum() <= lacks[..n].sum() }
+  prove leaving <= lacks.sum()
   arrivals = share_out(leaving, lacks)
   List.filled_by(movers.size, at => Size(kept[at] + arrivals[at]))
 }
@@ -96,8 +99,20 @@ fn next_movers(movers: [Size], rooms: [Size?], trade: [Int], percent: Percent) -
 // Shares the movers by trade. A settlement whose due is over its room gets just its room, and the
 // other movers are shared afresh, until no due is over.
 fn find_dues(movers: [Size], rooms: [Size?], trade: [Int]) -> List<Size> {
+  proved require rooms.size == movers.size and trade.size == movers.size
+  proved require all_fit(movers, rooms)
+
+  claim result.size == movers.size and result.sum() == movers.sum() and all_fit(result, rooms)
+  claim every at, due in result { due <= movers[at] or trade[at] > 0 }
+  claim terminates
+
   var dues = share_out(movers.sum(), trade), fixed = List<Size?>.filled(movers.size, none)
   while not all_fit(dues, rooms) {
+    invariant dues.size == movers.size and fixed.size == movers.size and dues.sum() == movers.sum()
+    invariant every at, due in dues { due <= movers[at] or trade[at] > 0 }
+    invariant every at, due in fixed { due is none or (due == rooms[at] and due == some(dues[at])) }
+    decreases fixed.count(due => due is none)
+
     fixed = List.filled_by(movers.size, at => if fits(dues[at], rooms[at]) {
       fixed[at]
     } else {
@@ -112,6 +127,14 @@ fn find_dues(movers: [Size], rooms: [Size?], trade: [Int]) -> List<Size> {
 
 // The dues when some are fixed, and the other movers are shared among the remaining settlements.
 fn share_afresh(movers: [Size], fixed: [Size?], trade: [Int]) -> List<Size> {
+  proved require fixed.size == movers.size and trade.size == movers.size
+  proved require every at, due in fixed { (due else movers[at]) >= movers[at] }
+
+  claim result.size == movers.size and result.sum() == movers.sum()
+  claim every at, due in result {
+    if fixed[at] is some(room) { due == room } else { due <= movers[at] or trade[at] > 0 }
+  }
+
   var weights = List.filled_by(movers.size, at => if fixed[at] is none { trade[at] } else { 0 })
 
   // Once every place with trade is full, the other movers have nowhere to go. Sharing them by where
@@ -120,11 +143,19 @@ fn share_afresh(movers: [Size], fixed: [Size?], trade: [Int]) -> List<Size> {
     weights = List.filled_by(movers.size, at => if fixed[at] is none { Int(movers[at]) } else { 0 })
   }
 
-  shares = share_out(movers.sum() - fixed.sum(due => due else 0), weights)
-  List.filled_by(movers.size, at => fixed[at] else shares[at])
+  taken = fixed.map(due => due else 0)
+  prove if every at, weight in weights { fixed[at] is not none or weight == movers[at] } {
+    every n in 0..=movers.size { movers[..n].sum() - taken[..n].sum() <= weights[..n].sum() }
+  }
+
+  shares = share_out(movers.sum() - taken.sum(), weights)
+  List.filled_by(movers.size, at => Size(taken[at] + shares[at]))
 }
 
 fn all_fit(movers: [Size], rooms: [Size?]) -> Bool {
+  proved require rooms.size == movers.size
+  claim result == every at, room in rooms { fits(movers[at], room) }
+
   for at, room in rooms {
     if not fits(movers[at], room) { return false }
   }
@@ -139,6 +170,9 @@ fn fits(movers: Size, room: Size?) -> Bool { movers <= (room else movers) }
 fn share_out(people: Size, weights: [Int]) -> List<Size> {
   claim result.size == weights.size and result.sum() == people
   claim every at, share in result { share == 0 or weights[at] > 0 }
+  claim if people <= weights.sum() {
+    every at, share in result { share <= weights[at] }
+  }
 
   shares = decimal.split_by_weights(people, weights) else panic("some weight is positive")
   shares.map(share => Size(share))

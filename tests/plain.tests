@@ -2,8 +2,8 @@
 // plain version keeps no index, and calls none of the package's code.
 
 import markettowns {
-  Amount, MoverPercent, Percent, Region, Report, Road, Rules, Service, Settlement, Shift, Shop,
-  Town,
+  Amount, MoverPercent, Percent, PositiveAmount, Region, Report, Road, Rules, Service, Settlement,
+  Shift, Shop, Town,
 }
 import math
 
@@ -33,6 +33,13 @@ data World {
   people_per_100_trade: u8,
   growth_percent: Percent,
   mover_percent: MoverPercent? = none,
+
+  // How far each settlement's largest size is above its starting size.
+  headroom: [Units?; 5] = [none; 5],
+}
+
+fn World.largest_size(self, at: Int) -> PositiveAmount? {
+  @headroom[at].map(extra => PositiveAmount(@sizes[at] + extra))
 }
 
 fn road_for(way: Way) -> Road { Road { from: "{way.from}", to: "{way.to}", cost: way.cost } }
@@ -41,6 +48,7 @@ fn World.region(self) -> Region {
   settlements = List.filled_by(count, at => {
     var settlement = Settlement { name: "{at}", size: @sizes[at], demand: @trades[0].demand[at] }
     settlement.demand_by_service["1"] = @trades[1].demand[at]
+    settlement.largest_size = @largest_size(at)
     settlement
   })
 
@@ -140,7 +148,10 @@ fn Plain.trade_at(self, service: Int, center: Int) -> Int {
 fn Plain.grow(edit self) {
   for center in 0..count {
     trade = @sites[0][center].trade + @sites[1][center].trade
-    gap = @world.sizes[center] + trade * @world.people_per_100_trade / 100 - @sizes[center]
+    var goal = @world.sizes[center] + trade * @world.people_per_100_trade / 100
+    if @world.largest_size(center) is some(largest) and largest < goal { goal = largest }
+
+    gap = goal - @sizes[center]
     @sizes[center] += gap.sign() * ((gap.abs() * @world.growth_percent + 99) / 100)
   }
 }
@@ -156,6 +167,32 @@ fn share_people(people: Int, weights: [Int]) -> List<Int> {
   shares
 }
 
+data Claimant { place: Int, movers: Int, room: Int?, trade: Int }
+
+// Takes out the places whose dues are over their rooms, and starts again with the rest.
+fn dues_of(people: Int, claimants: [Claimant]) -> Map<Int, Int> {
+  has_trade = claimants.any(each => each.trade > 0)
+  dues =
+    share_people(people, claimants.map(each => if has_trade { each.trade } else { each.movers }))
+
+  var given = Map<Int, Int>(), rest = List<Claimant>()
+  for at, claimant in claimants {
+    if claimant.room is some(room) and dues[at] > room {
+      given[claimant.place] = room
+    } else {
+      rest.push(claimant)
+    }
+  }
+
+  if given.is_empty() {
+    for at, claimant in claimants { given[claimant.place] = dues[at] }
+  } else {
+    for place, due in dues_of(people - given.values().sum(), rest) { given[place] = due }
+  }
+
+  given
+}
+
 fn Plain.move_people(edit self, percent: Int) {
   @people_moved = 0
   for first in 0..count {
@@ -164,7 +201,14 @@ fn Plain.move_people(edit self, percent: Int) {
     if district[0] != first or trade.sum() == 0 { continue }
 
     movers = district.map(at => @world.sizes[at] * percent / 100 + @sizes[at] - @world.sizes[at])
-    dues = share_people(movers.sum(), trade)
+    claimants = List.filled_by(district.size, at => {
+      place = district[at]
+      room = @world.largest_size(place).map(largest => largest - (@sizes[place] - movers[at]))
+      Claimant { place, movers: movers[at], room, trade: trade[at] }
+    })
+
+    due_by_place = dues_of(movers.sum(), claimants)
+    dues = district.map(place => due_by_place[place])
     var left = 0
     for at, member in district {
       loss = (max(movers[at] - dues[at], 0) * @world.growth_percent + 99) / 100
@@ -328,6 +372,19 @@ test "movers stay in their district, go only to trade, and leave the rest behind
         == district.sum(member => Int(world.sizes[member]))
       expect town.size <= before[at].size or before[at].shops.any(shop => shop.trade > 0)
       expect town.size * 100 >= world.sizes[at] * (100 - mover_percent)
+    }
+  }
+}
+
+// This doesn't use the rules for growth or moving either.
+test "no settlement passes its largest size" (world: World, way: Way) {
+  var region = world.region()
+  for round in 1..=12 {
+    if round == 5 { region.add_road(road_for(way)) }
+
+    region.play_round()
+    for at, town in region.report().towns.sorted_by(town => town.name) {
+      if world.largest_size(at) is some(largest) { expect town.size <= largest }
     }
   }
 }
