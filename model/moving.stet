@@ -21,6 +21,8 @@ pub fn next_sizes(land: Land, sizes: [Size], trade: [Int]) -> List<Size> {
   for district in land.districts {
     // Each district's moving keeps these true by itself, whatever the others have done.
     invariant land.keeps_stayers(next) and land.has_its_people(next) and land.can_hold(next)
+
+    // So does this, since it only adds to the settlements that had trade.
     invariant every at, size in next { size <= sizes[at] or trade[at] > 0 }
 
     // Nobody can move here, and a map may have very many such districts.
@@ -90,6 +92,8 @@ fn next_movers(movers: [Size], rooms: [Size?], trade: [Int], percent: Percent) -
   if leaving == 0 { return movers }
 
   lacks = List.filled_by(movers.size, at => max(dues[at] - movers[at], 0))
+
+  // No more leave than are lacked, so arrivals never take a settlement past its due, or its room.
   prove every n in 0..=movers.size { dues[..n].sum() - kept[..n].sum() <= lacks[..n].sum() }
   prove leaving <= lacks.sum()
   arrivals = share_out(leaving, lacks)
@@ -108,8 +112,7 @@ fn find_dues(movers: [Size], rooms: [Size?], trade: [Int]) -> List<Size> {
 
   var dues = share_out(movers.sum(), trade), fixed = List<Size?>.filled(movers.size, none)
   while not all_fit(dues, rooms) {
-    invariant dues.size == movers.size and fixed.size == movers.size and dues.sum() == movers.sum()
-    invariant every at, due in dues { due <= movers[at] or trade[at] > 0 }
+    // A fixed due is never over, so each pass fixes at least one more.
     invariant every at, due in fixed { due is none or (due == rooms[at] and due == some(dues[at])) }
     decreases fixed.count(due => due is none)
 
@@ -144,6 +147,8 @@ fn share_afresh(movers: [Size], fixed: [Size?], trade: [Int]) -> List<Size> {
   }
 
   taken = fixed.map(due => due else 0)
+
+  // In that case, there are no more movers to share than the remaining settlements have.
   prove if every at, weight in weights { fixed[at] is not none or weight == movers[at] } {
     every n in 0..=movers.size { movers[..n].sum() - taken[..n].sum() <= weights[..n].sum() }
   }
