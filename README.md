@@ -57,14 +57,14 @@ The second grows 24 by 24 villages from seed 1, and draws the towns and cities t
 | `try_road(road, max_rounds)` | Runs one copy with the road and one without, and returns both reports and the `shifts` between them. |
 | `add_road(road)` | Builds the road. |
 
-A settlement's `demand` is the units that it wants of each service in each round, and `demand_by_service` overrides that by name. Sizes, demands and costs are whole numbers up to 2^32 - 1. A number outside its range is a panic, so check outside data with `Amount.of(n)`, `PositiveAmount.of(n)` or `MoverPercent.of(n)`.
+A settlement's `demand` is the units that it wants of each service in each round, and `demand_by_service` overrides that by name. It may also have a [largest size](#largest-sizes). Sizes, demands and costs are whole numbers up to 2^32 - 1. A number outside its range is a panic, so check outside data with `Amount.of(n)`, `PositiveAmount.of(n)` or `MoverPercent.of(n)`.
 
 **Count demand in small units,** such as loaves and not cartloads. Each settlement rounds to whole units by itself, so rounding adds up where settlements want only a few. 100 hamlets that each want one unit, between towns of 510 and 490, send all 100 to the larger.
 
 There are two kinds of catchment. A shop's lists the units that each settlement brought it. A town's lists the settlements whose *market town* it is, which is the larger place that gets the most of their visits.
 
 ## A round
-1. **Centers grow or shrink** toward their starting size plus the people that their last round's trade supports. With [movers](#movers), people move instead.
+1. **Centers grow or shrink** toward their starting size plus the people that their last round's trade supports, or toward their largest size if that's smaller. With [movers](#movers), people move instead.
 2. **Services close.** A shop that has fallen short for `patience` rounds in a row (3 by default) closes, unless it now expects to meet its threshold. The smallest centers decide first.
 3. **Services open** where the trade that they expect meets the threshold. The largest centers decide first, and each knows of those before it.
 4. **Customers divide their visits** among the shops that roads reach within the service's `range` (any distance by default), in whole units, in proportion to each one's pull. With no such shop, their demand is unserved.
@@ -124,7 +124,7 @@ Oak   300 -> 150   2     village          300 -> 150
 That percentage of each settlement's starting size, rounded down, are *movers*, and the rest stay for good. Sizes then change only by moving, so `people_per_100_trade` plays no part in growth. People move within a *district*, which is all the settlements that roads join, at any cost and whatever the services' ranges. A new road counts from the next round.
 
 Moving is a round's first step. In each district:
-1. All its movers are shared among its settlements, in proportion to their trade in the last round, all services together. That's each one's *due*. If the district had no trade, nobody moves.
+1. All its movers are shared among its settlements, in proportion to their trade in the last round, all services together. That's each one's *due*, unless some would pass their [largest sizes](#largest-sizes). If the district had no trade, nobody moves.
 2. A settlement with more movers than its due loses `growth_percent` of the excess, rounded up.
 3. Those who left are shared among the settlements with fewer than their due, in proportion to how many each lacks.
 
@@ -141,6 +141,26 @@ Both sharings are by largest remainder, and exact at any size. A tie goes to the
 
 A round takes about as long with movers as without, though a map may need more rounds to settle.
 
+## Largest sizes
+Some places can't keep growing, such as a walled town or an island. Give one a `largest_size`, from 1 to 2^32 - 1, and it's never larger than that. By default there's no limit.
+
+```stet
+Settlement { name: "Ash", size: 800, demand: 500, largest_size: 850 }
+```
+
+With that change, the first example settles after 14 rounds, with Ash at 850 and not 905. If a largest size is below the starting size, `Region.new` fails with `starts_above_largest_size`, which names the first such settlement: "Ash starts above its largest size".
+
+**Without movers,** a center takes its usual step toward the size that its trade supports, or toward its largest size if that's smaller.
+
+**With movers,** a settlement's *room* is its largest size less those who stay for good. A district's dues are worked out as above, and then:
+1. Each settlement whose due is over its room gets just its room as its due.
+2. All the other movers are shared afresh among the remaining settlements, by their trade, with the same rounding and ties. If none of those had trade, they're shared by the movers that each has now, so that people leave only to fill the places with trade.
+3. This repeats until no due is over. Leaving and arriving then follow from these dues.
+
+A full settlement still trades, and opens and closes services, like any other. `try_road` keeps the largest sizes in both futures. Reports don't show them, and the limits on demand ignore them.
+
+Sharing afresh usually takes a few passes, which add about 3 ms to a round for a district of 10,000. At worst it takes a pass for each settlement, as when all are alike and full, and an odd mover is offered to each in turn. A round then takes about 0.1 s for 2,500 settlements, and 1.5 s for 10,000.
+
 ## What's proved
 These hold for every map, in every call of a `Region` that finishes. The claims are in markettowns.stet.
 
@@ -150,17 +170,18 @@ These hold for every map, in every call of a `Region` that finishes. The claims 
 | Reach | Customers only visit open shops that your roads lead to within the service's range, and go unserved only if there are none. The cost that's used for a trip is that of its cheapest route. | The formula that turns a size and a cost into a pull is only tested. |
 | Opening | A shop opens only when its expected trade meets the threshold. That figure is the trade that it would get beside the shops that are open when it decides, by the same rule that divides real trade. | That a shop does open when it could, and the order in which centers decide, are only tested. |
 | Closing | A shop closes only after its trade was below the threshold for `patience` rounds in a row, and only if it would be again. | That a failing shop does close is only tested. |
-| Growth | Without movers, each round takes a center toward the size that its last trade supports, and not past it, and no settlement is ever smaller than it started. | The size of the step is only tested. |
+| Growth | Without movers, each round takes a center toward the size that its last trade supports, or its largest size if that's smaller, and not past it, and no settlement is ever smaller than it started. | The size of the step is only tested. |
 | Moving | With movers, each district always has exactly the people that its settlements started with, even as you add roads. A settlement gains people only after a round in which it had trade, and never has fewer than those who stay for good. A round's count of people moved is the sum of the settlements' losses. | That anyone does move, how many and where to, and that a region isn't settled while anyone would, are only tested. |
+| Largest sizes | No settlement is ever larger than its largest size, with or without movers. A map that starts above one is never accepted. | That other maps are accepted, which settlement a refusal names, and where the movers go that a full settlement can't hold, are only tested. |
 | Events | Each event names a shop that opened or closed in that round, and each shop that did has exactly one. An opening has its true expected trade. `run` returns the events of all its rounds, and stops early only if `is_settled`. | Their order within a round, and that a settled region stays as it is, are only tested. |
 | Reports | Each settlement is listed once, largest first, with its own size, gain or loss by moving, rank, tier, shops, demand and unserved demand. A market town is a larger place, and no other larger place gets more of the settlement's visits. A settlement has one if it visits any larger place, and is then in that town's catchment and no other's. | How ties are broken, and that a settlement which visits no larger place has no market town, are only tested. |
 | Roads | `add_road` adds just that road to those that are there, and the region then isn't settled. It refuses a road only for an unknown name, and then changes nothing. No call changes your settlements, services or rules. | What `try_road` returns is only tested. It can't change the region, which it only reads. |
 
 ## What's only tested
-Generated maps are compared round by round with a plain version of the rules, in tests/plain.tests. They have whole and fractional exponents, with and without movers, and cover both of `try_road`'s futures and the shifts between them. Shares and their ties are also compared with exact whole-number ones, in tests/ties.tests, and so are the sharings of movers, in model/moving.tests. Besides the table's last column, these are only tested:
+Generated maps are compared round by round with a plain version of the rules, in tests/plain.tests. They have whole and fractional exponents, with and without movers and largest sizes, and cover both of `try_road`'s futures and the shifts between them. Shares and their ties are also compared with exact whole-number ones, in tests/ties.tests, and so are the sharings of movers, in model/moving.tests. Besides the table's last column, these are only tested:
 - That a center which is at least as large and as near never gets fewer visits, apart from the odd unit in a tie.
 - That the quick bound which rules out hopeless openings is never too low.
 - Which inputs `Region.new` accepts, the text that's printed, and the methods that read a report, a comparison or a shift, such as `town` and `unserved`.
-- That calls finish, apart from the search for routes, and that they don't panic. The tests include the largest amounts, a center of size 2^56, and a map of 2,500 settlements, with and without movers.
+- That calls finish, apart from the search for routes and the sharing of dues, and that they don't panic. The tests include the largest amounts, a center of size 2^56, and a map of 2,500 settlements, with and without movers and largest sizes.
 
 Indexes and arithmetic that the compiler can't prove safe are checked at run time. Shares are worked out in floats, so each division also checks that rounding them down leaves from none to one unit a shop to hand out. The proof about demand rests on that check.
