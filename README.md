@@ -162,26 +162,29 @@ A full settlement still trades, and opens and closes services, like any other. `
 Sharing afresh usually takes a few passes, which add about 3 ms to a round for a district of 10,000. At worst it takes a pass for each settlement, as when all are alike and full, and an odd mover is offered to each in turn. A round then takes about 0.1 s for 2,500 settlements, and up to 2 s for 10,000.
 
 ## What's proved
-These hold for every map, in every call of a `Region` that finishes. The claims are in markettowns.stet.
+These hold for every map that `Region.new` accepts, in every call that finishes. The claims are in markettowns.stet and model/.
 
-| About | What's proved | Where the proof stops |
+They're about a `Region`, its events and its `report()`. **What `try_road` returns is only tested,** though it can't change the region. So are the printed text, and the methods that read a report, a comparison or a shift, such as `town` and `unserved`.
+
+| About | What's proved | What's only tested |
 |-|-|-|
-| Demand | A round's demand for a service is what you gave, or with movers, that amount scaled to the settlement's size and rounded as above. Every unit of it goes to one center or is unserved, and a center's trade is exactly the units that went to it. A report's catchments and unserved units add up to that demand, for each settlement and service. | The size of each share is only tested. |
-| Reach | Customers only visit open shops that your roads lead to within the service's range, and go unserved only if there are none. The cost that's used for a trip is that of its cheapest route. | The formula that turns a size and a cost into a pull is only tested. |
-| Opening | A shop opens only when its expected trade meets the threshold. That figure is the trade that it would get beside the shops that are open when it decides, by the same rule that divides real trade. | That a shop does open when it could, and the order in which centers decide, are only tested. |
-| Closing | A shop closes only after its trade was below the threshold for `patience` rounds in a row, and only if it would be again. | That a failing shop does close is only tested. |
-| Growth | Without movers, each round takes a center toward the size that its last trade supports, or its largest size if that's smaller, and not past it, and no settlement is ever smaller than it started. | The size of the step is only tested. |
-| Moving | With movers, each district always has exactly the people that its settlements started with, even as you add roads. A settlement gains people only after a round in which it had trade, and never has fewer than those who stay for good. A round's count of people moved is the sum of the settlements' losses. | That anyone does move, how many and where to, and that a region isn't settled while anyone would, are only tested. |
-| Largest sizes | No settlement is ever larger than its largest size, with or without movers. A map that starts above one is never accepted. | That other maps are accepted, which settlement a refusal names, and where the movers go that a full settlement can't hold, are only tested. |
-| Events | Each event names a shop that opened or closed in that round, and each shop that did has exactly one. An opening has its true expected trade. `run` returns the events of all its rounds, and stops early only if `is_settled`. | Their order within a round, and that a settled region stays as it is, are only tested. |
-| Reports | Each settlement is listed once, largest first, with its own size, gain or loss by moving, rank, tier, shops, demand and unserved demand. A market town is a larger place, and no other larger place gets more of the settlement's visits. A settlement has one if it visits any larger place, and is then in that town's catchment and no other's. | How ties are broken, and that a settlement which visits no larger place has no market town, are only tested. |
-| Roads | `add_road` adds just that road to those that are there, and the region then isn't settled. It refuses a road only for an unknown name, and then changes nothing. No call changes your settlements, services or rules. | What `try_road` returns is only tested. It can't change the region, which it only reads. |
+| Demand | A round's demand is what you gave, or with movers, that amount scaled to the settlement's size. Every unit goes to one center or is unserved. A center's trade is exactly the units that went to it, and a report accounts for every unit. | How many units each shop gets. That includes the formula for pull, and that a center which is at least as large and as near gets at least as many, apart from the odd unit in a tie. |
+| Reach | Customers only visit open shops that your roads lead to within the service's range, and go unserved only if there are none. A trip costs what its cheapest route does. | |
+| Opening | A shop opens only when its expected trade meets the threshold. Expected trade is what it would really get beside the shops that are open when it decides. | That a shop does open when it could, and the order in which centers decide. |
+| Closing | A shop closes only after its trade was below the threshold for `patience` rounds in a row, and only if its expected trade is below it too. | That a failing shop does close. |
+| Growth | Without movers, each round takes a center toward its target, and not past it. The target is the size that its last trade supports, or its largest size if that's smaller. No settlement is ever smaller than it started. | The size of the step. |
+| Moving | With movers, each district always has exactly the people that its settlements started with, even as you add roads. A settlement gains people only after a round in which it had trade, and never has fewer than those who stay for good. A round's count of people moved is the sum of the settlements' losses. | That anyone does move, how many and where to, including those that a full settlement can't hold. |
+| Largest sizes | No settlement is ever larger than its largest size, with or without movers. A map that starts above one is never accepted. | Which settlement the refusal names. |
+| Events | Each shop that opens or closes in a round has exactly one event, and there are no others. An opening gives its true expected trade. | The order of a round's events. |
+| Running | `run` returns the events of all its rounds, and stops early only if `is_settled`. | That `is_settled` is true just when nothing more would change. |
+| Reports | Each settlement is listed once, largest first, with its own size, gain or loss by moving, rank, tier, shops, demand and unserved demand. If it visits any larger places, its market town is the one that it visits most. It's then in that town's catchment and no other town's. | How ties are broken, and that a settlement which visits no larger place has no market town. |
+| Roads | `add_road` adds just that road, and the region then isn't settled. It refuses a road only for an unknown name, and then changes nothing. No call changes your settlements, services or rules. | |
 
-## What's only tested
-Generated maps are compared round by round with a plain version of the rules, in tests/plain.tests. They have whole and fractional exponents, with and without movers and largest sizes, and cover both of `try_road`'s futures and the shifts between them. Shares and their ties are also compared with exact whole-number ones, in tests/ties.tests, and so are the sharings of movers, in model/moving.tests. Besides the table's last column, these are only tested:
-- That a center which is at least as large and as near never gets fewer visits, apart from the odd unit in a tie.
-- That the quick bound which rules out hopeless openings is never too low.
-- Which inputs `Region.new` accepts, the text that's printed, and the methods that read a report, a comparison or a shift, such as `town` and `unserved`.
-- That calls finish, apart from the search for routes and the sharing of dues, and that they don't panic. The tests include the largest amounts, a center of size 2^56, and a map of 2,500 settlements, with and without movers and largest sizes.
+Shares of visits are worked out in floats. So "every unit goes to one center" also rests on a check that's made each time demand is divided, and that would panic if the rounding were too far off.
 
-Indexes and arithmetic that the compiler can't prove safe are checked at run time. Shares are worked out in floats, so each division also checks that rounding them down leaves from none to one unit a shop to hand out. The proof about demand rests on that check.
+## What else is only tested
+- That `Region.new` accepts every valid map, and gives the right `Problem` for the others.
+- That calls finish. This is proved only for finding routes and for working out movers' dues.
+- That calls don't panic. Indexes and arithmetic that the compiler can't prove safe are checked at run time. The tests include the largest amounts, a center of size 2^56, and a map of 2,500 settlements, with and without movers and largest sizes.
+
+Generated maps of five settlements and two services are compared round by round with a plain version of the rules, in tests/plain.tests. They have whole and fractional exponents, with and without movers and largest sizes, and cover both of `try_road`'s futures and the shifts between them. Shares and their ties are also compared with exact whole-number ones, in tests/ties.tests for visits and in model/moving.tests for movers.
