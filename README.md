@@ -159,7 +159,7 @@ With that change, the first example settles after 14 rounds, with Ash at 850 and
 
 A full settlement still trades, and opens and closes services, like any other. `try_road` keeps the largest sizes in both futures. Reports don't show them, and the limits on demand ignore them.
 
-Sharing afresh usually takes a few passes, which add about 3 ms to a round for a district of 10,000. At worst it takes a pass for each settlement, as when all are alike and full, and an odd mover is offered to each in turn. A round then takes about 0.1 s for 2,500 settlements, and up to 2 s for 10,000.
+Sharing afresh usually takes a few passes, which add about 3 ms to a round for a district of 10,000. At worst it takes a pass for each settlement, as when all those with trade are full, and an odd mover is offered to each in turn. A round then takes 2 to 5 s for 10,000 settlements.
 
 ## What's proved
 These hold for every map that `Region.new` accepts, in every call that finishes. The claims are in markettowns.stet and model/.
