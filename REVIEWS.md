@@ -5,7 +5,7 @@
 
 ### What was tried
 All of it went through a separate program that added the package with `stet add`.
-- 12,000 random maps of up to 14 settlements, against a new model in exact fractions, written from the README, the notes and the ticket. They had many ties, amounts up to 2^32 - 1, movers, largest sizes, and roads that were tried or added midway. Events, reports, shifts and refusals agreed on all but six. Those differ only by the near ties that NOTES.md describes (one part in 2^48), and agree once the model has that rule.
+- 12,000 random maps of up to 14 settlements, against a new model of the rules in exact fractions, written after reading the code. They had many ties, amounts up to 2^32 - 1, movers, largest sizes, and roads that were tried or added midway. Events, reports, shifts and refusals agreed on all but six. Those differ only by the near ties that NOTES.md describes (one part in 2^48), and agree once the model has that rule.
 - 3,000 more with fractional exponents. None panicked, lost people or passed a largest size.
 - The ticket's maps, an empty map, a road to itself or to nowhere, 0 rounds, and names that are empty, wide or hold control characters.
 - 480 grids of up to 400 villages, to see whether they settle. Grids, rows and hubs of 10,000, for time, with and without movers and largest sizes.
