@@ -1,7 +1,7 @@
 # Notes
 
 ## Open questions about the spec
-- **Where do the other movers go when every settlement with trade is full?** The ticket shares them among the remaining settlements by their trade, but those have none. They can't be lost (rule 8), go to a full place (rule 10) or move to one without trade (rule 7). So they're shared by the movers that each remaining settlement has now, with the same rounding and ties. Each then gives up about the same part of its movers to fill the others, and the rest stay where they are.
+None.
 
 ## Rules that always hold
 1. Every whole unit of a round's demand goes to one reachable center or is recorded as unserved. None is lost, made up or counted twice.
@@ -14,6 +14,7 @@
 8. With movers, nobody is made or lost: each district always has exactly the people that its settlements started with.
 9. Trying a road changes nothing, and the differences that it shows come from the road alone.
 10. No settlement is ever larger than its largest size.
+11. Largest sizes add at most a tenth of a second to a round for 10,000 settlements, whatever their sizes and trade.
 
 ## Other rules that a user would notice
 - A shop is reachable if roads lead to it, at a total cost within the service's range if it has one.
@@ -36,6 +37,5 @@
 - A map is refused if its total demand, or the size that all of it would give one center, is over 2^56. That applies with movers too.
 - The movers' limit on demand counts every mover on the map, whether or not roads lead there, and applies to the rounded demand.
 - A map with a settlement that starts above its largest size is refused for that, even if it also has too much demand.
-- A due that's exactly a settlement's room isn't over it, so that settlement takes part in the next sharing. All the dues that are over in one sharing are cut to their rooms together, and stay so for that round.
 - The column "Moved" and the line "People moved by the road" are printed whenever the rule is set, even at 0 percent or with no shifts, and never without it. "Moved" is blank for no gain or loss.
 - A settled region's report gives the people who moved in its last round, which may be more than 0.

@@ -152,10 +152,10 @@ With that change, the first example settles after 14 rounds, with Ash at 850 and
 
 **Without movers,** a center takes its usual step toward the size that its trade supports, or toward its largest size if that's smaller.
 
-**With movers,** a settlement's *room* is its largest size less those who stay for good. A district's dues are worked out as above, and then:
-1. Each settlement whose due is over its room gets just its room as its due.
-2. All the other movers are shared afresh among the remaining settlements, by their trade, with the same rounding and ties. If none of those had trade, they're shared by the movers that each has now, so that people leave only to fill the places with trade.
-3. This repeats until no due is over. Leaving and arriving then follow from these dues.
+**With movers,** a settlement's *room* is its largest size less those who stay for good. It's *over* its room when its exact share of the district's movers, before any rounding, is more than that.
+1. Each settlement that's over gets just its room as its due.
+2. All the other movers are shared afresh among the remaining settlements, by their trade. If none of those had trade, they're shared by the movers that each has now, so that people leave only to fill the places with trade.
+3. This repeats until none is over. Only that last sharing is rounded, by largest remainder, with a tie going to the earlier. It's exact at any size. Leaving and arriving then follow from these dues.
 
 A full settlement still trades, and opens and closes services, like any other. `try_road` keeps the largest sizes in both futures. Reports don't show them, and the limits on demand ignore them.
 

@@ -100,81 +100,91 @@ fn next_movers(movers: [Size], rooms: [Size?], trade: [Int], percent: Percent) -
   List.filled_by(movers.size, at => Size(kept[at] + arrivals[at]))
 }
 
-// Shares the movers by trade. A settlement whose due is over its room gets just its room, and the
-// other movers are shared afresh, until no due is over.
+// Shares the movers by trade. Each settlement whose exact share is over its room gets just its
+// room, and the others are shared afresh, until none is over. Only the last sharing is rounded.
 fn find_dues(movers: [Size], rooms: [Size?], trade: [Int]) -> List<Size> {
-  proved require rooms.size == movers.size and trade.size == movers.size
-  proved require all_fit(movers, rooms)
+  require trade.all(units => units >= 0)
+  proved require all_fit(movers, rooms) and trade.size == movers.size
 
   claim result.size == movers.size and result.sum() == movers.sum() and all_fit(result, rooms)
   claim every at, due in result { due <= movers[at] or trade[at] > 0 }
   claim terminates
 
-  var dues = share_out(movers.sum(), trade), fixed = List<Size?>.filled(movers.size, none)
-  while not all_fit(dues, rooms) {
-    // A fixed due is never over, so each pass fixes at least one more.
-    invariant every at, due in fixed { due is none or (due == rooms[at] and due == some(dues[at])) }
-    decreases fixed.count(due => due is none)
+  // Exact shares keep the passes few. This is Newton's method, so the movers that are over, times
+  // the weight that remains, fall to a quarter or less in each pass. That allows some 60 passes.
+  var taken = List<Size>.filled(movers.size, 0), weights = copy trade
+  loop {
+    invariant are_full_or_sharing(taken, weights, rooms, trade)
+    decreases weights.sum()
 
-    fixed = List.filled_by(movers.size, at => if fits(dues[at], rooms[at]) {
-      fixed[at]
-    } else {
-      rooms[at]
-    })
-
-    dues = share_afresh(movers, fixed, trade)
+    if not fill_those_over(movers.sum() - taken.sum(), rooms, edit taken, edit weights) { break }
   }
 
-  dues
-}
-
-// The dues when some are fixed, and the other movers are shared among the remaining settlements.
-fn share_afresh(movers: [Size], fixed: [Size?], trade: [Int]) -> List<Size> {
-  proved require fixed.size == movers.size and trade.size == movers.size
-  proved require every at, due in fixed { (due else movers[at]) >= movers[at] }
-
-  claim result.size == movers.size and result.sum() == movers.sum()
-  claim every at, due in result {
-    if fixed[at] is some(room) { due == room } else { due <= movers[at] or trade[at] > 0 }
-  }
-
-  var weights = List.filled_by(movers.size, at => if fixed[at] is none { trade[at] } else { 0 })
+  people = movers.sum() - taken.sum()
 
   // Once every place with trade is full, the other movers have nowhere to go. Sharing them by where
   // they live now gives no place more than it has.
   if weights.all(weight => weight == 0) {
-    weights = List.filled_by(movers.size, at => if fixed[at] is none { Int(movers[at]) } else { 0 })
+    weights = List.filled_by(movers.size, at => if trade[at] == 0 { Int(movers[at]) } else { 0 })
+
+    // There are no more movers to share than the remaining settlements have.
+    prove every n in 0..=movers.size { movers[..n].sum() - taken[..n].sum() <= weights[..n].sum() }
+    prove people <= weights.sum()
+  } else {
+    prove every at, limit in rooms {
+      if limit is some(room) { people * weights[at] <= room * weights.sum() }
+    }
   }
 
-  taken = fixed.map(due => due else 0)
-
-  // In that case, there are no more movers to share than the remaining settlements have.
-  prove if every at, weight in weights { fixed[at] is not none or weight == movers[at] } {
-    every n in 0..=movers.size { movers[..n].sum() - taken[..n].sum() <= weights[..n].sum() }
-  }
-
-  shares = share_out(movers.sum() - taken.sum(), weights)
+  shares = share_out(people, weights)
   List.filled_by(movers.size, at => Size(taken[at] + shares[at]))
 }
 
-fn all_fit(movers: [Size], rooms: [Size?]) -> Bool {
-  proved require rooms.size == movers.size
-  claim result == every at, room in rooms { fits(movers[at], room) }
+// Each settlement whose exact share of `people` is over its room takes just its room, and has no
+// weight from then on. Returns whether any was over.
+fn fill_those_over(people: Size, rooms: [Size?], edit taken: [Size], edit weights: [Int]) -> Bool {
+  proved require taken.size == rooms.size and weights.size == rooms.size
+  proved require every weight in weights { weight >= 0 }
 
-  for at, room in rooms {
-    if not fits(movers[at], room) { return false }
+  claim every at, limit in rooms {
+    if limit is some(room) and people * (old weights)[at] > room * (old weights).sum() {
+      (old weights)[at] > 0 and weights[at] == 0 and taken[at] == room
+    } else {
+      weights[at] == (old weights)[at] and taken[at] == (old taken)[at]
+    }
   }
 
-  true
+  claim result == (weights.sum() < (old weights).sum())
+  claim result or (weights == old weights and taken == old taken)
+
+  whole = weights.sum()
+  for at, limit in rooms {
+    if limit is some(room) and i128(people) * weights[at] > i128(room) * whole {
+      taken[at] = room
+      weights[at] = 0
+    }
+  }
+
+  weights.sum() < whole
 }
 
-fn fits(movers: Size, room: Size?) -> Bool { movers <= (room else movers) }
+spec fn are_full_or_sharing(taken: [Size], weights: [Int], rooms: [Size?], trade: [Int]) -> Bool {
+  taken.size == weights.size == rooms.size == trade.size and every at, room in rooms {
+    (weights[at] == trade[at] and taken[at] == 0)
+      or (weights[at] == 0 and trade[at] > 0 and room == taken[at])
+  }
+}
+
+spec fn all_fit(movers: [Size], rooms: [Size?]) -> Bool {
+  rooms.size == movers.size and every at, room in rooms { movers[at] <= (room else movers[at]) }
+}
 
 // Shares by largest remainder, and gives a tie to the earlier. Unlike the shares of visits, these
 // are worked out in whole numbers, so they're exact at any size.
 fn share_out(people: Size, weights: [Int]) -> List<Size> {
   claim result.size == weights.size and result.sum() == people
   claim every at, share in result { share == 0 or weights[at] > 0 }
+  claim every at, share in result { (share - 1) * weights.sum() < people * weights[at] }
   claim if people <= weights.sum() {
     every at, share in result { share <= weights[at] }
   }

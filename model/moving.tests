@@ -38,8 +38,8 @@ test "movers that a full settlement can't hold are shared afresh, until no due i
   expect find_dues(movers, [420, 240, none, none], trade) == [420, 240, 190, 0]
 }
 
-test "a due that's exactly the room isn't over, and is shared afresh with the rest" {
-  // The first dues are 1 each, of which only the second is over.
+test "a share that would only round up to the room is shared afresh with the rest" {
+  // The first two shares are a half each, of which only the second is over.
   expect find_dues([1, 0, 0, 3], [1, 0, none, none], [1, 1, 3, 3]) == [0, 0, 2, 2]
 }
 
@@ -81,6 +81,41 @@ test "moving follows the rule to the person, for large numbers too" (
   for at, due in dues {
     expect min(movers[at], due) <= next[at] <= max(movers[at], due)
   }
+}
+
+// The dues, found by taking out one settlement that's over at a time.
+fn exact_dues(people: Int, rooms: [Size?], trade: [Int]) -> List<Int> {
+  for at, limit in rooms {
+    room = limit else continue
+    if people.mul_div(trade[at], trade.sum(), :ceiling) is some(share) and share > room {
+      var others = copy trade
+      others[at] = 0
+      var dues = exact_dues(people - room, rooms, others)
+      dues[at] = room
+      return dues
+    }
+  }
+
+  exact_shares(people, trade)
+}
+
+test "dues with rooms follow the rule to the person, for large numbers too" (
+  places: List<(u32, u32?, u32)>,
+) {
+  // The last settlement has trade and no limit, so every mover has somewhere to go.
+  scale = each(1, 1_000_003)
+  movers = places.map(place => Size(place.0)) + [0]
+  rooms = places.map(place => place.1.map(spare => Size(Int(place.0) + spare))) + [none]
+  trade = places.map(place => Int(place.2) * scale) + [scale]
+  expect find_dues(movers, rooms, trade).map(due => Int(due))
+    == exact_dues(movers.sum(), rooms, trade)
+}
+
+test "a share that's over by less than a float can tell is still over" {
+  // The first share is over 2 by about 2^-54. Shared afresh, the others are owed 1.5 and 0.5, and
+  // the tie goes to the earlier. Rounding the first sharing would give the odd mover to the last.
+  unit = 1 << 52
+  expect find_dues([0, 4, 0], [2, none, none], [4 * unit + 1, 3 * unit, unit]) == [2, 2, 0]
 }
 
 test "rooms hold, and no mover is lost or stuck, for large numbers too" (

@@ -147,3 +147,22 @@ test "nobody moves if every settlement starts full" {
   var region = row([800, 400, 300, 200])
   expect settle(edit region) == (2, [800, 400, 300, 200]) and region.report().people_moved == 0
 }
+
+test "a settlement is over its room by even a fraction of a mover" {
+  settlements = [
+    Settlement { name: "Ash", size: 950, demand: 950 },
+    Settlement { name: "Elm", size: 600, demand: 600 },
+    Settlement { name: "Fir", size: 400, demand: 400, largest_size: 410 },
+    Settlement { name: "Oak", size: 100, demand: 100 },
+  ]
+  roads = List.filled_by(3, at => Road {
+    from: settlements[at].name,
+    to: settlements[at + 1].name,
+    cost: 3,
+  })
+
+  services = [Service { name: "baker", threshold: 250, range: 0 }]
+  rules = Rules { mover_percent: 50, growth_percent: 100 }
+  var region = Region.new(settlements, roads, services, rules)
+  expect settle(edit region) == (2, [975, 615, 410, 50])
+}

@@ -169,15 +169,14 @@ fn share_people(people: Int, weights: [Int]) -> List<Int> {
 
 data Claimant { place: Int, movers: Int, room: Int?, trade: Int }
 
-// Takes out the places whose dues are over their rooms, and starts again with the rest.
+// Takes out the places whose exact shares are over their rooms, and starts again with the rest.
 fn dues_of(people: Int, claimants: [Claimant]) -> Map<Int, Int> {
   has_trade = claimants.any(each => each.trade > 0)
-  dues =
-    share_people(people, claimants.map(each => if has_trade { each.trade } else { each.movers }))
+  weights = claimants.map(each => if has_trade { each.trade } else { each.movers })
 
   var given = Map<Int, Int>(), rest = List<Claimant>()
   for at, claimant in claimants {
-    if claimant.room is some(room) and dues[at] > room {
+    if claimant.room is some(room) and (people * weights[at]).ceil_div(weights.sum()) > room {
       given[claimant.place] = room
     } else {
       rest.push(claimant)
@@ -185,7 +184,7 @@ fn dues_of(people: Int, claimants: [Claimant]) -> Map<Int, Int> {
   }
 
   if given.is_empty() {
-    for at, claimant in claimants { given[claimant.place] = dues[at] }
+    for at, due in share_people(people, weights) { given[claimants[at].place] = due }
   } else {
     for place, due in dues_of(people - given.values().sum(), rest) { given[place] = due }
   }
