@@ -136,3 +136,24 @@ test "whatever makes a shift can be seen in its row" (sketch: Sketch, other: Ske
   expect is_shift == (printed(before, after) != printed(before, before))
   expect is_shift == (printed(before, after) != printed(after, after))
 }
+
+// The lines of a comparison in which Ash gains this catchment, beside one other shift.
+fn lines_beside(shift: (Sketch, Sketch), catchment: [Text]) -> List<Text> {
+  ash = Town { ..village("Ash"), catchment: [] }
+  shifts: List<Shift> = [
+    Shift { name: "Ash", without_road: ash, with_road: Town { ..ash, catchment } },
+    Shift { name: "Elm", without_road: shift.0.town(), with_road: shift.1.town() },
+  ]
+
+  effect = Comparison { without_road: report_of([]), with_road: report_of([]), shifts }
+  "{effect}".lines().map(line => "{line}")
+}
+
+test "a catchment takes up no room on any other line" (shift: (Sketch, Sketch), names: List<Text>) {
+  expect lines_beside(shift, names).filter(line => not line.starts_with("Ash"))
+    == lines_beside(shift, []).filter(line => not line.starts_with("Ash"))
+}
+
+test "no line ends in a space, even if a name does" (shift: (Sketch, Sketch), name: Text) {
+  expect not lines_beside(shift, [name + each("", " ")]).any(line => line.ends_with(" "))
+}
