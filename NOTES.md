@@ -33,6 +33,7 @@ None.
 - Settlements of one size share a rank. A tie for market town goes to the larger center.
 - Shifts with the same gain in size are in the order of the report with the road. A change in a shop's trade alone isn't a shift.
 - A printed comparison shows a change in each of its rows. It gives unserved demand as a total, but by service where the total is the same and the services differ.
+- No line of a printed comparison ends in a space, so a name that ends in one is printed without it at the end of a row.
 - Before the first round, a report shows demand as it was given, and all of it as unserved. After `add_road`, it describes the old roads until a round is played.
 - A map is refused if its total demand, or the size that all of it would give one center, is over 2^56. That applies with movers too.
 - The movers' limit on demand counts every mover on the map, whether or not roads lead there, and applies to the rounded demand.

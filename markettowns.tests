@@ -133,9 +133,9 @@ test "a bridge draws trade to the larger bank" {
   region.run(100)
   effect = region.try_road(bridge, 100)
   expect "{effect}".lines()[2..] == [
-    "Name  Size         Rank  Tier             Unserved  Services  Catchment  Market town",
-    "Ash   925 -> 1000  1     village -> town  100 -> 0  +mint     +Oak",
-    "Oak   125 -> 100   2     village          100 -> 0  -smith               none -> Ash",
+    "Name  Size         Rank  Tier             Unserved  Services  Market town  Catchment",
+    "Ash   925 -> 1000  1     village -> town  100 -> 0  +mint                  +Oak",
+    "Oak   125 -> 100   2     village          100 -> 0  -smith    none -> Ash",
   ]
   expect "{effect}".lines()[1].ends_with("(settled): 20 unserved a round")
   expect effect.without_road == region.report()

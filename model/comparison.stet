@@ -79,8 +79,10 @@ Comparison is Shown {
     if @with_road.has_movers { heading.add("\nPeople moved by the road: {@people_moved()}") }
     if @shifts.is_empty() { return "{heading}\nNo settlement shifts." }
 
+    // A catchment can list thousands of names. It comes last, so that no row is padded to its
+    // width.
     var rows: List<List<Text>> = [
-      ["Name", "Size", "Rank", "Tier", "Unserved", "Services", "Catchment", "Market town"],
+      ["Name", "Size", "Rank", "Tier", "Unserved", "Services", "Market town", "Catchment"],
     ]
     for shift in @shifts {
       before = shift.without_road
@@ -92,12 +94,14 @@ Comparison is Shown {
         from_to(before.tier.name, after.tier.name),
         unserved_change(before, after),
         gains_and_losses(shift.services_gained(), shift.services_lost()),
-        gains_and_losses(shift.catchment_gained(), shift.catchment_lost()),
         market_town_change(before.market_town, after.market_town),
+        gains_and_losses(shift.catchment_gained(), shift.catchment_lost()),
       ])
     }
 
-    "{heading}\n{unicode.format_table(rows, []).trim_end()}"
+    // The table pads no line's end, but a name may end in a space.
+    columns = unicode.format_table(rows, [])
+    "{heading}\n{columns.lines().map(line => line.trim_end()).join("\n")}"
   }
 }
 

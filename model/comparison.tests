@@ -84,8 +84,8 @@ test "a shift names what was gained and what was lost, and not what was kept" {
   expect "{effect}" == """
     Without the road, after 9 rounds (settled): 5 unserved a round
     With the road, after 1 round (still changing): 0 unserved a round
-    Name  Size         Rank    Tier             Unserved  Services         Catchment         Market town
-    Ash   100 -> 1200  2 -> 1  village -> town  5 -> 0    +smith, -draper  +Oak, -Fir, -Yew  Oak -> none
+    Name  Size         Rank    Tier             Unserved  Services         Market town  Catchment
+    Ash   100 -> 1200  2 -> 1  village -> town  5 -> 0    +smith, -draper  Oak -> none  +Oak, -Fir, -Yew
     """
 }
 

@@ -129,7 +129,7 @@ test "trying a road plays both futures with moving, and says how many it moves" 
     Without the road, after 15 rounds (settled): 300 unserved a round
     With the road, after 30 rounds (settled): 150 unserved a round
     People moved by the road: 150
-    Name  Size         Rank  Tier             Unserved    Services  Catchment  Market town
+    Name  Size         Rank  Tier             Unserved    Services  Market town  Catchment
     Ash   900 -> 1050  1     village -> town  0
     Oak   300 -> 150   2     village          300 -> 150
     """

@@ -27,9 +27,9 @@ test "the example without movers" {
 
     Without the road, after 15 rounds (settled): 1200 unserved a round
     With the road, after 33 rounds (settled): 0 unserved a round
-    Name  Size         Rank  Tier             Unserved  Services     Catchment  Market town
-    Ash   905 -> 1147  1     village -> town  500 -> 0  +bookbinder  +Oak
-    Oak   480          2     village          400 -> 0                          none -> Ash
+    Name  Size         Rank  Tier             Unserved  Services     Market town  Catchment
+    Ash   905 -> 1147  1     village -> town  500 -> 0  +bookbinder               +Oak
+    Oak   480          2     village          400 -> 0               none -> Ash
     Elm   354 -> 352   3     village          300 -> 0
     """
 }
@@ -56,7 +56,7 @@ test "the example with movers" {
     Without the road, after 15 rounds (settled): 300 unserved a round
     With the road, after 30 rounds (settled): 150 unserved a round
     People moved by the road: 150
-    Name  Size         Rank  Tier             Unserved    Services  Catchment  Market town
+    Name  Size         Rank  Tier             Unserved    Services  Market town  Catchment
     Ash   900 -> 1050  1     village -> town  0
     Oak   300 -> 150   2     village          300 -> 150
     """
