@@ -1,6 +1,8 @@
 // Follows small maps whose people are free to move, as a user would see them.
 
-import markettowns { Amount, Demand, Region, Report, Road, Rules, Service, Settlement }
+import markettowns {
+  Amount, Demand, PositiveAmount, Problem, Region, Report, Road, Rules, Service, Settlement,
+}
 
 const half_move = Rules { mover_percent: 50 }
 const baker = Service { name: "baker", threshold: 600 }
@@ -228,4 +230,42 @@ test "a demand that would pass 2^63 is refused too" {
   ash = Settlement { name: "Ash", size: 1, demand: 0xffff_ffff }
   elm = Settlement { name: "Elm", size: 0xffff_ffff, demand: 0 }
   expect Region.new([ash, elm], [], [baker], Rules { mover_percent: 99 }) fails :too_much_demand
+}
+
+// With every mover on the map, Inn or Mill would have 500,001 people.
+fn city_and_inn(smith_units: Amount, others: [Settlement]) -> Region {
+  demand_by_service: Map<Text, Amount> = Map.of_pairs([("smith", smith_units)])
+  inn = Settlement { name: "Inn", size: 1, demand: 0, demand_by_service, largest_size: 1 }
+  services = ["baker", "smith"].map(name => Service { name, threshold: 200 })
+  Region.new([place("City", 1_000_000), inn] + others, [], services, half_move)
+}
+
+fn refusal_of(start: fn() -> Region fails Problem) -> Text? {
+  _ = start() catch problem { return "{problem}" }
+  none
+}
+
+test "the movers' limit names the first settlement that passes it, and its first such service" {
+  mill = Settlement { name: "Mill", size: 1, demand: 9_000 }
+  expect refusal_of(() => city_and_inn(8_590, [mill]))
+    == "movers could take Inn's demand for smith past 2^32 - 1"
+  expect refusal_of(() => city_and_inn(8_589, [mill]))
+    == "movers could take Mill's demand for baker past 2^32 - 1"
+  expect city_and_inn(8_589, []) succeeds
+}
+
+fn refusal_of_hungry_map(people_per_100_trade: Amount, largest_size: PositiveAmount?) -> Text? {
+  settlements = [
+    Settlement { name: "Ash", size: 2, demand: 0xffff_ffff, largest_size },
+    Settlement { name: "Elm", size: 400, demand: 0 },
+  ]
+  rules = Rules { ..half_move, people_per_100_trade }
+  refusal_of(() => Region.new(settlements, [], [Service { ..baker, threshold: 200 }], rules))
+}
+
+test "a map is refused first for a largest size, then for 2^56, and then for the movers' limit" {
+  expect refusal_of_hungry_map(each(20, 0xffff_ffff), 1) == "Ash starts above its largest size"
+  expect refusal_of_hungry_map(0xffff_ffff, none)
+    == "this much demand could take a center's trade or size past 2^56"
+  expect refusal_of_hungry_map(20, none) == "movers could take Ash's demand for baker past 2^32 - 1"
 }
