@@ -35,8 +35,8 @@ None.
 - A printed comparison shows a change in each of its rows. It gives unserved demand as a total, but by service where the total is the same and the services differ.
 - No line of a printed comparison ends in a space, so a name that ends in one is printed without it at the end of a row.
 - Before the first round, a report shows demand as it was given, and all of it as unserved. After `add_road`, it describes the old roads until a round is played.
-- A map is refused if its total demand, or the size that all of it would give one center, is over 2^56. That applies with movers too.
+- A map is refused if its total demand, or the size that all of it would give one center, is over 2^56. That's `too_much_demand`, and it applies with movers too.
 - The movers' limit on demand counts every mover on the map, whether or not roads lead there, and applies to the rounded demand.
-- A map with a settlement that starts above its largest size is refused for that, even if it also has too much demand.
+- A map with several faults is refused first for starting above a largest size, then for 2^56, and then for the movers' limit.
 - The column "Moved" and the line "People moved by the road" are printed whenever the rule is set, even at 0 percent or with no shifts, and never without it. "Moved" is blank for no gain or loss.
 - A settled region's report gives the people who moved in its last round, which may be more than 0.

@@ -130,7 +130,7 @@ Moving is a round's first step. In each district:
 
 Both sharings are by largest remainder, and exact at any size. A tie goes to the settlement that was given earlier. A region isn't settled while anyone would move.
 
-**Demand follows people.** After the moving, a settlement's demand for each service is the demand that you gave, times its size, over its starting size, rounded to the nearest unit with a half going up. The rest of the round uses that demand. `Region.new` fails with `too_much_demand` if one such demand would pass 2^32 - 1 with every mover on the map living there.
+**Demand follows people.** After the moving, a settlement's demand for each service is the demand that you gave, times its size, over its starting size, rounded to the nearest unit with a half going up. The rest of the round uses that demand. If one such demand would pass 2^32 - 1 with every mover on the map living there, `Region.new` fails with `too_much_demand_with_movers(settlement, service)`: "movers could take Inn's demand for smith past 2^32 - 1". It holds the names of the first such settlement and of its first such service, each in the order that you gave.
 
 | To find | Read | Without movers |
 |-|-|-|

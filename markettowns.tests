@@ -246,6 +246,7 @@ test "a refusal says what to mend" {
     :city_smaller_than_town,
     :too_much_demand,
     :starts_above_largest_size("Ash"),
+    :too_much_demand_with_movers("Inn", "smith"),
   ]
   expect problems.map(problem => "{problem}") == [
     "there are two settlements named Ash",
@@ -253,7 +254,8 @@ test "a refusal says what to mend" {
     "there's no settlement named Yew",
     "there's no service named bakr",
     "city_size is less than town_size",
-    "this much demand could take a center's trade or size past 2^56, or with movers, a settlement's demand past 2^32 - 1",
+    "this much demand could take a center's trade or size past 2^56",
     "Ash starts above its largest size",
+    "movers could take Inn's demand for smith past 2^32 - 1",
   ]
 }

@@ -115,6 +115,7 @@ pub type Problem =
   | city_smaller_than_town
   | too_much_demand
   | starts_above_largest_size(Text)
+  | too_much_demand_with_movers(settlement: Text, service: Text)
 
 Problem is Shown {
   fn text(self) -> Text {
@@ -124,9 +125,10 @@ Problem is Shown {
       :unknown_settlement(name) => "there's no settlement named {name}"
       :unknown_service(name) => "there's no service named {name}"
       :city_smaller_than_town => "city_size is less than town_size"
-      :too_much_demand => "this much demand could take a center's trade or size past 2^56, "
-        + "or with movers, a settlement's demand past 2^32 - 1"
+      :too_much_demand => "this much demand could take a center's trade or size past 2^56"
       :starts_above_largest_size(name) => "{name} starts above its largest size"
+      :too_much_demand_with_movers(settlement, service) =>
+        "movers could take {settlement}'s demand for {service} past 2^32 - 1"
     }
   }
 }

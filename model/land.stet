@@ -220,8 +220,10 @@ fn check_demand_of_movers(settlements: [Settlement], services: [Service], rules:
   movers = settlements.sum(settlement => settlement.size - settlement.stayers(rules))
   for settlement in settlements {
     crowd = settlement.stayers(rules) + movers
-    if services.any(service => settlement.demand_at(crowd, service.name, rules) is none) {
-      fail :too_much_demand
+    for service in services {
+      if settlement.demand_at(crowd, service.name, rules) is none {
+        fail :too_much_demand_with_movers(settlement.name, service.name)
+      }
     }
   }
 }

@@ -52,7 +52,11 @@ test "the limits on demand ignore largest sizes" {
   ash = Settlement { name: "Ash", size: 1, demand: 1_431_655_766, largest_size: 1 }
   elm = Settlement { name: "Elm", size: 4, demand: 0, largest_size: each(none, some(4)) }
   services = [Service { name: "baker", threshold: 600 }]
-  expect Region.new([ash, elm], [], services, Rules { mover_percent: 50 }) fails :too_much_demand
+  half_move = Rules { mover_percent: 50 }
+  expect Region.new([ash, elm], [], services, half_move) fails :too_much_demand_with_movers(
+    "Ash",
+    "baker",
+  )
 
   // This is the limit of 2^56, which applies with movers too.
   hungry = Settlement { ..ash, demand: 0xffff_ffff }

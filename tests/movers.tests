@@ -197,7 +197,7 @@ test "a map is refused if all its movers could take one demand past 2^32 - 1" {
   fits = Settlement { name: "Ash", size: 1, demand: 1_431_655_765 }
   too_much = Settlement { ..fits, demand: 1_431_655_766 }
   expect crowded(fits) succeeds
-  expect crowded(too_much) fails :too_much_demand
+  expect crowded(too_much) fails :too_much_demand_with_movers("Ash", "baker")
   expect crowded(each(fits, too_much), Rules {}) succeeds
 }
 
@@ -217,19 +217,26 @@ test "the limit is on the demand for each service, and not on a default that non
   expect crowded(Settlement { ..ash, demand_by_service: Map.of_pairs([("baker", 1)]) }) succeeds
 
   demand_by_service: Map<Text, Amount> = Map.of_pairs([("baker", 1_431_655_766)])
-  expect crowded(Settlement { ..ash, demand: 0, demand_by_service }) fails :too_much_demand
+  hungry = Settlement { ..ash, demand: 0, demand_by_service }
+  expect crowded(hungry) fails :too_much_demand_with_movers("Ash", "baker")
 }
 
 test "the limit counts a settlement's own movers once, and is on the rounded demand" {
   // These would grow by 2/11 and 2/12, to 2^32 - 1 and 3/11, and to 2^32 - 1 and a half.
   expect crowded(Settlement { name: "Ash", size: 11, demand: 3_634_203_096 }) succeeds
-  expect crowded(Settlement { name: "Ash", size: 12, demand: 3_681_400_539 }) fails :too_much_demand
+
+  too_much = Settlement { name: "Ash", size: 12, demand: 3_681_400_539 }
+  expect crowded(too_much) fails :too_much_demand_with_movers("Ash", "baker")
 }
 
 test "a demand that would pass 2^63 is refused too" {
   ash = Settlement { name: "Ash", size: 1, demand: 0xffff_ffff }
   elm = Settlement { name: "Elm", size: 0xffff_ffff, demand: 0 }
-  expect Region.new([ash, elm], [], [baker], Rules { mover_percent: 99 }) fails :too_much_demand
+  rules = Rules { mover_percent: 99 }
+  expect Region.new([ash, elm], [], [baker], rules) fails :too_much_demand_with_movers(
+    "Ash",
+    "baker",
+  )
 }
 
 // With every mover on the map, Inn or Mill would have 500,001 people.
@@ -252,6 +259,9 @@ test "the movers' limit names the first settlement that passes it, and its first
   expect refusal_of(() => city_and_inn(8_589, [mill]))
     == "movers could take Mill's demand for baker past 2^32 - 1"
   expect city_and_inn(8_589, []) succeeds
+
+  // A program can read both names without the text.
+  expect city_and_inn(8_590, [mill]) fails :too_much_demand_with_movers("Inn", "smith")
 }
 
 fn refusal_of_hungry_map(people_per_100_trade: Amount, largest_size: PositiveAmount?) -> Text? {
