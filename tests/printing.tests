@@ -28,3 +28,18 @@ test "a wide catchment doesn't widen the other rows" {
     row => row.starts_with("H") and row.size < 100 and row.ends_with("Gate -> Town")
   ) == 2_500
 }
+
+test "a market town that's named none is printed like any other" {
+  settlements = [
+    Settlement { name: "none", size: 800, demand: 500 },
+    Settlement { name: "Elm", size: 100, demand: 100 },
+  ]
+  var region = Region.new(settlements, [], [Service { name: "baker", threshold: 200, range: 3 }])
+  region.run(100)
+  expect region.is_settled
+
+  expect rows_of(region.try_road(Road { from: "none", to: "Elm", cost: 3 }, 100)) == [
+    "none  900 -> 920  1     village  0                                +Elm",
+    "Elm   100         2     village  100 -> 0            +none",
+  ]
+}
