@@ -101,16 +101,19 @@ data Sketch {
   is_in_catchment: [Bool; 2],
 }
 
+// Names that could be mistaken for having no name there.
+const odd_names = ["none", "", "-"]
+
 fn Sketch.town(self) -> Town {
   Town {
     ..village("Ash", @size),
     rank: @rank,
-    shops: [0, 1].filter(at => @has_shops[at]).map(at => Shop { ..baker, service: "{at}" }),
+    shops: [0, 1].filter(at => @has_shops[at]).map(at => Shop { ..baker, service: odd_names[at] }),
     unserved: [0, 1]
       .filter(at => @unserved[at] > 0)
-      .map(at => Shortage { service: "{at}", units: @unserved[at] }),
-    market_town: @market_town.map(at => "{at}"),
-    catchment: [0, 1].filter(at => @is_in_catchment[at]).map(at => "{at}"),
+      .map(at => Shortage { service: odd_names[at], units: @unserved[at] }),
+    market_town: @market_town.map(at => "{odd_names[at]}"),
+    catchment: [0, 1].filter(at => @is_in_catchment[at]).map(at => "{odd_names[at]}"),
   }
 }
 
@@ -135,6 +138,9 @@ test "whatever makes a shift can be seen in its row" (sketch: Sketch, other: Ske
   is_shift = not compare(report_of([before]), report_of([after])).shifts.is_empty()
   expect is_shift == (printed(before, after) != printed(before, before))
   expect is_shift == (printed(before, after) != printed(after, after))
+
+  // The row also shows which way the change went.
+  expect is_shift == (printed(before, after) != printed(after, before))
 }
 
 // The lines of a comparison in which Ash gains this catchment, beside one other shift.
