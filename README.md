@@ -37,7 +37,7 @@ Without the road, after 15 rounds (settled): 1200 unserved a round
 With the road, after 33 rounds (settled): 0 unserved a round
 Name  Size         Rank  Tier             Unserved  Services     Market town  Catchment
 Ash   905 -> 1147  1     village -> town  500 -> 0  +bookbinder               +Oak
-Oak   480          2     village          400 -> 0               none -> Ash
+Oak   480          2     village          400 -> 0               +Ash
 Elm   354 -> 352   3     village          300 -> 0
 ```
 
@@ -62,6 +62,8 @@ A settlement's `demand` is the units that it wants of each service in each round
 **Count demand in small units,** such as loaves and not cartloads. Each settlement rounds to whole units by itself, so rounding adds up where settlements want only a few. 100 hamlets that each want one unit, between towns of 510 and 490, send all 100 to the larger.
 
 There are two kinds of catchment. A shop's lists the units that each settlement brought it. A town's lists the settlements whose *market town* it is, which is the larger place that gets the most of their visits.
+
+A printed comparison shows changes of services, market town and catchment in one way: "+Ash" for one gained, "-Ash" for one lost, "+Oak, -Ash" where Oak takes Ash's place, and a blank for no change.
 
 ## A round
 1. **Centers grow or shrink** toward their starting size plus the people that their last round's trade supports, or toward their largest size if that's smaller. With [movers](#movers), people move instead.

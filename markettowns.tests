@@ -135,7 +135,7 @@ test "a bridge draws trade to the larger bank" {
   expect "{effect}".lines()[2..] == [
     "Name  Size         Rank  Tier             Unserved  Services  Market town  Catchment",
     "Ash   925 -> 1000  1     village -> town  100 -> 0  +mint                  +Oak",
-    "Oak   125 -> 100   2     village          100 -> 0  -smith    none -> Ash",
+    "Oak   125 -> 100   2     village          100 -> 0  -smith    +Ash",
   ]
   expect "{effect}".lines()[1].ends_with("(settled): 20 unserved a round")
   expect effect.without_road == region.report()
@@ -164,13 +164,13 @@ fn still_country(services: [Service]) -> Region {
 test "a comparison shows a change of market town" {
   region = still_country([Service { name: "smith", threshold: 50, range: 1 }])
   effect = region.try_road(Road { from: "Yew", to: "Ash", cost: 1 }, 100)
-  expect row_of(effect, "Yew") == "Yew 50 3 village 0 Oak -> Ash"
+  expect row_of(effect, "Yew") == "Yew 50 3 village 0 +Ash, -Oak"
 }
 
 test "a comparison shows that one service came within reach and another left it" {
   smith = Service { name: "smith", threshold: 100, range: 1 }
   effect = still_country([smith, Service { name: "mint", threshold: 200 }]).try_road(bridge, 100)
-  expect row_of(effect, "Yew") == "Yew 50 3 village mint 10 -> smith 10 Oak -> Ash"
+  expect row_of(effect, "Yew") == "Yew 50 3 village mint 10 -> smith 10 +Ash, -Oak"
 }
 
 test "building a road does what trying it showed" {

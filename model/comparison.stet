@@ -123,7 +123,11 @@ fn shortages_of(town: Town) -> Text {
 }
 
 fn market_town_change(before: Text?, after: Text?) -> Text {
-  if before == after { "" } else { "{before else "none"} -> {after else "none"}" }
+  if before == after { "" } else { gains_and_losses(as_list(after), as_list(before)) }
+}
+
+fn as_list(town: Text?) -> List<Text> {
+  if town is some(name) { [name] } else { [] }
 }
 
 fn gains_and_losses(gained: [Text], lost: [Text]) -> Text {

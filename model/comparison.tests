@@ -85,7 +85,7 @@ test "a shift names what was gained and what was lost, and not what was kept" {
     Without the road, after 9 rounds (settled): 5 unserved a round
     With the road, after 1 round (still changing): 0 unserved a round
     Name  Size         Rank    Tier             Unserved  Services         Market town  Catchment
-    Ash   100 -> 1200  2 -> 1  village -> town  5 -> 0    +smith, -draper  Oak -> none  +Oak, -Fir, -Yew
+    Ash   100 -> 1200  2 -> 1  village -> town  5 -> 0    +smith, -draper  -Oak         +Oak, -Fir, -Yew
     """
 }
 

@@ -25,7 +25,7 @@ test "a wide catchment doesn't widen the other rows" {
   }
 
   expect rows.count(
-    row => row.starts_with("H") and row.size < 100 and row.ends_with("Gate -> Town")
+    row => row.starts_with("H") and row.size < 100 and row.ends_with("+Town, -Gate")
   ) == 2_500
 }
 

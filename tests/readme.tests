@@ -29,7 +29,7 @@ test "the example without movers" {
     With the road, after 33 rounds (settled): 0 unserved a round
     Name  Size         Rank  Tier             Unserved  Services     Market town  Catchment
     Ash   905 -> 1147  1     village -> town  500 -> 0  +bookbinder               +Oak
-    Oak   480          2     village          400 -> 0               none -> Ash
+    Oak   480          2     village          400 -> 0               +Ash
     Elm   354 -> 352   3     village          300 -> 0
     """
 }
