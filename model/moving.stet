@@ -110,8 +110,9 @@ fn find_dues(movers: [Size], rooms: [Size?], trade: [Int]) -> List<Size> {
   claim every at, due in result { due <= movers[at] or trade[at] > 0 }
   claim terminates
 
-  // Exact shares keep the passes few. This is Newton's method, so the movers that are over, times
-  // the weight that remains, fall to a quarter or less in each pass. That allows some 60 passes.
+  // Exact shares keep the passes few, where rounded ones could take a pass for each settlement. The
+  // movers that are over, times the weight that remains, fall to a quarter or less in each pass,
+  // which allows some 60 passes at most.
   var taken = List<Size>.filled(movers.size, 0), weights = copy trade
   loop {
     invariant are_full_or_sharing(taken, weights, rooms, trade)
@@ -131,6 +132,7 @@ fn find_dues(movers: [Size], rooms: [Size?], trade: [Int]) -> List<Size> {
     prove every n in 0..=movers.size { movers[..n].sum() - taken[..n].sum() <= weights[..n].sum() }
     prove people <= weights.sum()
   } else {
+    // No exact share is over its room, and a room is whole, so rounding up can't pass it.
     prove every at, limit in rooms {
       if limit is some(room) { people * weights[at] <= room * weights.sum() }
     }
@@ -168,6 +170,7 @@ fn fill_those_over(people: Size, rooms: [Size?], edit taken: [Size], edit weight
   weights.sum() < whole
 }
 
+// Each settlement either still shares by its trade, or has taken its room and has no weight.
 spec fn are_full_or_sharing(taken: [Size], weights: [Int], rooms: [Size?], trade: [Int]) -> Bool {
   taken.size == weights.size == rooms.size == trade.size and every at, room in rooms {
     (weights[at] == trade[at] and taken[at] == 0)
