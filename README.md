@@ -85,7 +85,7 @@ A center's pull is `size^size_exponent / (local_trip_cost + cheapest cost by roa
 
 The same inputs always give the same history. A few maps never settle: an odd unit may go back and forth between two centers, or a shop at the edge of its threshold may keep opening and closing.
 
-**Give every service a range on a map of more than a few hundred settlements.** Memory grows with the pairs of settlements that are within range of each other, and a round's time with those pairs times the shops that each settlement can reach. With no ranges, that's the cube of the number of settlements: 100 rounds of four services take about 3 s for 400, and nearly 4 minutes for 1,600. The countryside example has ranges, and takes about 2.5 s for 2,500 villages, and 17 s and 110 MB for 10,000. These times are for one core.
+**Give every service a range on a map of more than a few hundred settlements.** Memory grows with the pairs of settlements that are within range of each other, and a round's time with those pairs times the shops that each settlement can reach. With no ranges, that's the cube of the number of settlements: 100 rounds of four services take about 3 s for 400, and nearly 4 minutes for 1,600. The countryside example has ranges, and takes about 3 s for 2,500 villages, and 20 s and 110 MB for 10,000. These times are for one core.
 
 ## Movers
 By default, a center's new people come from nowhere and buy nothing. Set `mover_percent`, and they come from other settlements and bring their demand with them.
@@ -161,7 +161,7 @@ With that change, the first example settles after 14 rounds, with Ash at 850 and
 
 A full settlement still trades, and opens and closes services, like any other. `try_road` keeps the largest sizes in both futures. Reports don't show them, and the limits on demand ignore them.
 
-Sharing afresh usually takes a few passes, which add about 3 ms to a round for a district of 10,000. At worst it takes a pass for each settlement, as when all those with trade are full, and an odd mover is offered to each in turn. A round then takes 2 to 5 s for 10,000 settlements.
+Largest sizes add at most a tenth of a second to a round for 10,000 settlements, whatever their sizes and trade. On the maps that were timed, sharing afresh added under 1 ms. A grid of 10,000 full villages, with one service of range 0, plays 25 rounds in about 50 ms.
 
 ## What's proved
 These hold for every map that `Region.new` accepts, in every call that finishes. The claims are in markettowns.stet and model/.
@@ -185,7 +185,8 @@ They're about a `Region`, its events and its `report()`. **What `try_road` retur
 Shares of visits are worked out in floats. So "every unit goes to one center" also rests on a check that's made each time demand is divided, and that would panic if the rounding were too far off.
 
 ## What else is only tested
-- That `Region.new` accepts every valid map, and gives the right `Problem` for the others.
+- That `Region.new` accepts every valid map, and gives the right `Problem` for the others. tests/limits.tests compares the refusals of generated maps with a plain version of the limits.
+- How long calls take. test/speed.stet times maps of 10,000 settlements with movers, with and without largest sizes.
 - That calls finish. This is proved only for finding routes and for working out movers' dues.
 - That calls don't panic. Indexes and arithmetic that the compiler can't prove safe are checked at run time. The tests include the largest amounts, a center of size 2^56, and a map of 2,500 settlements, with and without movers and largest sizes.
 

@@ -1,5 +1,7 @@
 # Reviews
 
+Since these reviews, the slow run with largest sizes has been mended, and so have the refusal that named no place, the 47 MB comparison and "none -> none". Their other gaps are still open.
+
 ## 2027-01-09, second review, at 1780bdc
 **One bug, of speed. No wrong answer was found.**
 
