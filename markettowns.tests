@@ -1,18 +1,4 @@
-// Three settlements on one road, of which the middle one starts a little larger.
-fn valley(rules: Rules = Rules {}) -> Region {
-  settlements = [
-    Settlement { name: "Ash", size: 100, demand: 100 },
-    Settlement { name: "Elm", size: 120, demand: 100 },
-    Settlement { name: "Oak", size: 100, demand: 100 },
-  ]
-  roads = [Road { from: "Ash", to: "Elm", cost: 2 }, Road { from: "Elm", to: "Oak", cost: 2 }]
-  services = [
-    Service { name: "baker", threshold: 80, range: 1 },
-    Service { name: "bookbinder", threshold: 250 },
-  ]
-
-  Region.new(settlements, roads, services, rules)
-}
+import ./tests/maps { valley }
 
 test "bakers open everywhere, and one bookbinder in the largest center" {
   var region = valley()

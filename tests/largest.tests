@@ -1,38 +1,8 @@
 // Follows small maps whose settlements have largest sizes, as a user would see them.
 
 import markettowns { Percent, PositiveAmount, Region, Report, Road, Rules, Service, Settlement }
-
-// The README's first example, which has no movers.
-fn first_map(ash_at_most: PositiveAmount?) -> Region {
-  settlements = [
-    Settlement { name: "Ash", size: 800, demand: 500, largest_size: ash_at_most },
-    Settlement { name: "Elm", size: 300, demand: 300 },
-    Settlement { name: "Oak", size: 400, demand: 400 },
-  ]
-  services = [
-    Service { name: "baker", threshold: 200, range: 3 },
-    Service { name: "bookbinder", threshold: 1_000, range: 10 },
-  ]
-
-  Region.new(settlements, [Road { from: "Ash", to: "Elm", cost: 3 }], services)
-}
-
-// The sizes, in order of name.
-fn sizes(report: Report) -> List<Size> {
-  report.towns.sorted_by(town => town.name).map(town => town.size)
-}
-
-fn play_for_sizes(edit region: Region) -> List<Size> {
-  region.play_round()
-  sizes(region.report())
-}
-
-// The round after which it's settled, and the sizes then.
-fn settle(edit region: Region) -> (Size, List<Size>) {
-  region.run(100)
-  expect region.is_settled
-  (region.round, sizes(region.report()))
-}
+import ./helpers { play_for_sizes, settle, sizes }
+import ./maps { first_map }
 
 test "a settlement may start at its largest size, but not above it" {
   expect first_map(each(800, 0xffff_ffff)) succeeds
@@ -68,7 +38,7 @@ test "a walled town takes its usual step toward its largest size" {
   var region = first_map(850)
   for size in [800, 813, 823, 830] { expect play_for_sizes(edit region)[0] == size }
 
-  expect settle(edit region) == (14, [850, 354, 480])
+  expect sizes(settle(edit region)) == [850, 354, 480] and region.round == 14
   expect region.report().town("Ash")?.shop("baker")?.trade == 526
 }
 
@@ -85,7 +55,7 @@ test "a town that starts full never grows, and still trades" {
 
 test "trying a road keeps the largest sizes" {
   var region = first_map(999)
-  expect settle(edit region) == (15, [905, 354, 480])
+  expect sizes(settle(edit region)) == [905, 354, 480] and region.round == 15
 
   future = region.try_road(Road { from: "Elm", to: "Oak", cost: 2 }, 100).with_road
   expect future.is_settled and future.round == 30 and sizes(future) == [999, 353, 480]
@@ -118,17 +88,17 @@ test "movers go to the other towns" {
     "round 1: Fir's baker opens, expecting 300",
   ]
   expect play_for_sizes(edit region) == [805, 412, 308, 175]
-  expect settle(edit region) == (15, [820, 446, 334, 100])
+  expect sizes(settle(edit region)) == [820, 446, 334, 100] and region.round == 15
 }
 
 test "a second town fills" {
   var region = row([820, 440, none, none])
   region.play_round()
   expect play_for_sizes(edit region) == [805, 410, 310, 175]
-  expect settle(edit region) == (15, [820, 440, 340, 100])
+  expect sizes(settle(edit region)) == [820, 440, 340, 100] and region.round == 15
 
   var hasty = row([820, 440, none, none], growth_percent: 100)
-  expect settle(edit hasty) == (2, [820, 440, 340, 100])
+  expect sizes(settle(edit hasty)) == [820, 440, 340, 100] and hasty.round == 2
 }
 
 test "a largest size that plays no part changes nothing" {
@@ -137,19 +107,21 @@ test "a largest size that plays no part changes nothing" {
     expect region.play_round() == unlimited.play_round() and region.report() == unlimited.report()
   }
 
-  expect settle(edit region) == (15, [854, 426, 320, 100])
+  expect sizes(settle(edit region)) == [854, 426, 320, 100] and region.round == 15
 }
 
 test "when every town with trade is full, the other movers stay where they are" {
   var region = row([820, 410, 310, each(none, some(200))])
   region.play_round()
   expect play_for_sizes(edit region) == [805, 403, 302, 190]
-  expect settle(edit region).1 == [820, 410, 310, 160]
+  expect sizes(settle(edit region)) == [820, 410, 310, 160]
 }
 
 test "nobody moves if every settlement starts full" {
   var region = row([800, 400, 300, 200])
-  expect settle(edit region) == (2, [800, 400, 300, 200]) and region.report().people_moved == 0
+  expect sizes(settle(edit region)) == [800, 400, 300, 200]
+    and region.round == 2
+    and region.report().people_moved == 0
 }
 
 test "a settlement is over its room by even a fraction of a mover" {
@@ -168,5 +140,5 @@ test "a settlement is over its room by even a fraction of a mover" {
   services = [Service { name: "baker", threshold: 250, range: 0 }]
   rules = Rules { mover_percent: 50, growth_percent: 100 }
   var region = Region.new(settlements, roads, services, rules)
-  expect settle(edit region) == (2, [975, 615, 410, 50])
+  expect sizes(settle(edit region)) == [975, 615, 410, 50] and region.round == 2
 }

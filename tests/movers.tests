@@ -3,38 +3,11 @@
 import markettowns {
   Amount, Demand, PositiveAmount, Problem, Region, Report, Road, Rules, Service, Settlement,
 }
-
-const half_move = Rules { mover_percent: 50 }
-const baker = Service { name: "baker", threshold: 600 }
-
-fn place(name: Str, size: Int) -> Settlement { Settlement { name, size, demand: size } }
-
-const ash_to_elm = Road { from: "Ash", to: "Elm", cost: 3 }
-
-fn pair(services: [Service], rules: Rules = half_move) -> Region {
-  Region.new([place("Ash", 800), place("Elm", 200)], [ash_to_elm], services, rules)
-}
-
-// The sizes, in order of name.
-fn sizes(report: Report) -> List<Size> {
-  report.towns.sorted_by(town => town.name).map(town => town.size)
-}
+import ./helpers { play, play_for_sizes, settle, sizes }
+import ./maps { ash_to_elm, baker, elm_to_oak, half_move, pair, pair_and_oak, place }
 
 fn demands(report: Report, service: Str) -> List<Amount?> {
   report.towns.sorted_by(town => town.name).map(town => town.demand_for(service))
-}
-
-fn play(edit region: Region) -> List<Text> { region.play_round().map(event => "{event}") }
-
-fn play_for_sizes(edit region: Region) -> List<Size> {
-  region.play_round()
-  sizes(region.report())
-}
-
-fn settle(edit region: Region) -> Report {
-  region.run(100)
-  expect region.is_settled
-  region.report()
 }
 
 test "a village feeds a town" {
@@ -112,14 +85,6 @@ test "half a unit of demand rounds up" {
   expect demands(region.report(), "bookbinder") == [5, 1]
   expect region.report().town("Ash")?.shop("bookbinder")?.trade == 6
 }
-
-// Oak has no road, and the baker's range is too short for any that it might get.
-fn pair_and_oak() -> Region {
-  settlements = [place("Ash", 800), place("Elm", 200), place("Oak", 300)]
-  Region.new(settlements, [ash_to_elm], [Service { ..baker, range: 5 }], half_move)
-}
-
-const elm_to_oak = Road { from: "Elm", to: "Oak", cost: 40 }
 
 test "trying a road plays both futures with moving, and says how many it moves" {
   var region = pair_and_oak()

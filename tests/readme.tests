@@ -1,20 +1,10 @@
 // The README's examples print what it says.
 
-import markettowns { Region, Road, Rules, Service, Settlement }
+import markettowns { Road }
+import ./maps { first_map, pair_and_oak }
 
 test "the example without movers" {
-  settlements = [
-    Settlement { name: "Ash", size: 800, demand: 500 },
-    Settlement { name: "Elm", size: 300, demand: 300 },
-    Settlement { name: "Oak", size: 400, demand: 400 },
-  ]
-  roads = [Road { from: "Ash", to: "Elm", cost: 3 }]
-  services = [
-    Service { name: "baker", threshold: 200, range: 3 },
-    Service { name: "bookbinder", threshold: 1_000, range: 10 },
-  ]
-
-  var region = Region.new(settlements, roads, services)
+  var region = first_map()
   region.run(max_rounds: 100)
   effect = region.try_road(Road { from: "Elm", to: "Oak", cost: 2 }, max_rounds: 100)
   expect effect.people_moved() == 0
@@ -35,15 +25,7 @@ test "the example without movers" {
 }
 
 test "the example with movers" {
-  settlements = [
-    Settlement { name: "Ash", size: 800, demand: 800 },
-    Settlement { name: "Elm", size: 200, demand: 200 },
-    Settlement { name: "Oak", size: 300, demand: 300 },
-  ]
-  roads = [Road { from: "Ash", to: "Elm", cost: 3 }]
-  services = [Service { name: "baker", threshold: 600, range: 5 }]
-
-  var region = Region.new(settlements, roads, services, Rules { mover_percent: 50 })
+  var region = pair_and_oak()
   region.run(max_rounds: 100)
   effect = region.try_road(Road { from: "Elm", to: "Oak", cost: 40 }, max_rounds: 100)
   expect "{region.report()}\n\n{effect}" == """
