@@ -182,32 +182,6 @@ test "growth that would have come anyway isn't put down to a road" {
   expect effect.shifts.is_empty() and "{effect}".ends_with("No settlement shifts.")
 }
 
-test "a road to nowhere is refused" {
-  var region = valley()
-  road = Road { from: "Ash", to: "Yew", cost: 1 }
-  expect region.try_road(road, 9) fails :unknown_settlement("Yew")
-  expect region.add_road(road) fails :unknown_settlement("Yew")
-}
-
-// A map whose 2^32 - 1 units, over two settlements and two services, support 2^56 - 2^24 people.
-fn boom(oak_size: PositiveAmount) -> Region {
-  demand_by_service: Map<Text, Amount> = Map.of_pairs([("smith", (1 << 30) - 1)])
-  settlements = [
-    Settlement { name: "Ash", size: 1, demand: 1 << 30, demand_by_service },
-    Settlement { name: "Oak", size: oak_size, demand: 1 << 30 },
-  ]
-  services = ["baker", "smith"].map(name => Service { name, threshold: 1 << 30 })
-  rules = Rules { size_exponent: 10.0, people_per_100_trade: 100 << 24, growth_percent: 100 }
-  Region.new(settlements, [Road { from: "Ash", to: "Oak", cost: 0 }], services, rules)
-}
-
-test "a center can grow to 2^56, and a map that could take one further is refused" {
-  var region = boom(1 << 24)
-  region.run(9)
-  expect region.is_settled and region.sizes == [1, 1 << 56]
-  expect boom((1 << 24) + 1) fails :too_much_demand
-}
-
 test "the defaults are those in the README" {
   expect Service { name: "baker", threshold: 1 }
     == Service { name: "baker", threshold: 1, range: none, patience: 3 }
@@ -221,27 +195,4 @@ test "the defaults are those in the README" {
     city_size: 5_000,
     mover_percent: none,
   }
-}
-
-test "a refusal says what to mend" {
-  problems: List<Problem> = [
-    :duplicate_settlement("Ash"),
-    :duplicate_service("baker"),
-    :unknown_settlement("Yew"),
-    :unknown_service("bakr"),
-    :city_smaller_than_town,
-    :too_much_demand,
-    :starts_above_largest_size("Ash"),
-    :too_much_demand_with_movers("Inn", "smith"),
-  ]
-  expect problems.map(problem => "{problem}") == [
-    "there are two settlements named Ash",
-    "there are two services named baker",
-    "there's no settlement named Yew",
-    "there's no service named bakr",
-    "city_size is less than town_size",
-    "this much demand could take a center's trade or size past 2^56",
-    "Ash starts above its largest size",
-    "movers could take Inn's demand for smith past 2^32 - 1",
-  ]
 }

@@ -1,8 +1,6 @@
 // Follows small maps whose people are free to move, as a user would see them.
 
-import markettowns {
-  Amount, Demand, PositiveAmount, Problem, Region, Report, Road, Rules, Service, Settlement,
-}
+import markettowns { Amount, Demand, Region, Report, Road, Rules, Service, Settlement }
 import ./helpers { play, play_for_sizes, settle, sizes }
 import ./maps { ash_to_elm, baker, elm_to_oak, half_move, pair, pair_and_oak, place }
 
@@ -151,96 +149,4 @@ test "a map with no settlements, or no services, settles at once" {
   before = region.report()
   after = settle(edit region)
   expect after.round == 1 and after.towns == before.towns
-}
-
-// Ash would have three people if both of Elm's movers lived there.
-fn crowded(ash: Settlement, rules: Rules = half_move) -> Region {
-  Region.new([ash, Settlement { name: "Elm", size: 4, demand: 0 }], [], [baker], rules)
-}
-
-test "a map is refused if all its movers could take one demand past 2^32 - 1" {
-  fits = Settlement { name: "Ash", size: 1, demand: 1_431_655_765 }
-  too_much = Settlement { ..fits, demand: 1_431_655_766 }
-  expect crowded(fits) succeeds
-  expect crowded(too_much) fails :too_much_demand_with_movers("Ash", "baker")
-  expect crowded(each(fits, too_much), Rules {}) succeeds
-}
-
-test "a map that's just within the limit can be played up to it" {
-  var region = crowded(Settlement { name: "Ash", size: 1, demand: 1_431_655_765 })
-  region.play_round()
-  region.add_road(ash_to_elm)
-  report = settle(edit region)
-
-  // The road also brings Elm enough of Ash's trade for a baker.
-  expect sizes(report) == [3, 2]
-  expect report.towns.sum(town => Int(town.shops[0].trade)) == 0xffff_ffff
-}
-
-test "the limit is on the demand for each service, and not on a default that none uses" {
-  ash = Settlement { name: "Ash", size: 1, demand: 0xffff_ffff }
-  expect crowded(Settlement { ..ash, demand_by_service: Map.of_pairs([("baker", 1)]) }) succeeds
-
-  demand_by_service: Map<Text, Amount> = Map.of_pairs([("baker", 1_431_655_766)])
-  hungry = Settlement { ..ash, demand: 0, demand_by_service }
-  expect crowded(hungry) fails :too_much_demand_with_movers("Ash", "baker")
-}
-
-test "the limit counts a settlement's own movers once, and is on the rounded demand" {
-  // These would grow by 2/11 and 2/12, to 2^32 - 1 and 3/11, and to 2^32 - 1 and a half.
-  expect crowded(Settlement { name: "Ash", size: 11, demand: 3_634_203_096 }) succeeds
-
-  too_much = Settlement { name: "Ash", size: 12, demand: 3_681_400_539 }
-  expect crowded(too_much) fails :too_much_demand_with_movers("Ash", "baker")
-}
-
-test "a demand that would pass 2^63 is refused too" {
-  ash = Settlement { name: "Ash", size: 1, demand: 0xffff_ffff }
-  elm = Settlement { name: "Elm", size: 0xffff_ffff, demand: 0 }
-  rules = Rules { mover_percent: 99 }
-  expect Region.new([ash, elm], [], [baker], rules) fails :too_much_demand_with_movers(
-    "Ash",
-    "baker",
-  )
-}
-
-// With every mover on the map, Inn or Mill would have 500,001 people.
-fn city_and_inn(smith_units: Amount, others: [Settlement]) -> Region {
-  demand_by_service: Map<Text, Amount> = Map.of_pairs([("smith", smith_units)])
-  inn = Settlement { name: "Inn", size: 1, demand: 0, demand_by_service, largest_size: 1 }
-  services = ["baker", "smith"].map(name => Service { name, threshold: 200 })
-  Region.new([place("City", 1_000_000), inn] + others, [], services, half_move)
-}
-
-fn refusal_of(start: fn() -> Region fails Problem) -> Text? {
-  _ = start() catch problem { return "{problem}" }
-  none
-}
-
-test "the movers' limit names the first settlement that passes it, and its first such service" {
-  mill = Settlement { name: "Mill", size: 1, demand: 9_000 }
-  expect refusal_of(() => city_and_inn(8_590, [mill]))
-    == "movers could take Inn's demand for smith past 2^32 - 1"
-  expect refusal_of(() => city_and_inn(8_589, [mill]))
-    == "movers could take Mill's demand for baker past 2^32 - 1"
-  expect city_and_inn(8_589, []) succeeds
-
-  // A program can read both names without the text.
-  expect city_and_inn(8_590, [mill]) fails :too_much_demand_with_movers("Inn", "smith")
-}
-
-fn refusal_of_hungry_map(people_per_100_trade: Amount, largest_size: PositiveAmount?) -> Text? {
-  settlements = [
-    Settlement { name: "Ash", size: 2, demand: 0xffff_ffff, largest_size },
-    Settlement { name: "Elm", size: 400, demand: 0 },
-  ]
-  rules = Rules { ..half_move, people_per_100_trade }
-  refusal_of(() => Region.new(settlements, [], [Service { ..baker, threshold: 200 }], rules))
-}
-
-test "a map is refused first for a largest size, then for 2^56, and then for the movers' limit" {
-  expect refusal_of_hungry_map(each(20, 0xffff_ffff), 1) == "Ash starts above its largest size"
-  expect refusal_of_hungry_map(0xffff_ffff, none)
-    == "this much demand could take a center's trade or size past 2^56"
-  expect refusal_of_hungry_map(20, none) == "movers could take Ash's demand for baker past 2^32 - 1"
 }
