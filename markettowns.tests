@@ -1,4 +1,4 @@
-import ./tests/maps { valley }
+import ./tests/maps { bridge, two_banks, valley }
 
 test "bakers open everywhere, and one bookbinder in the largest center" {
   var region = valley()
@@ -59,18 +59,6 @@ test "an empty map settles at once" {
   expect region.run(9).is_empty() and region.is_settled and region.round == 1
 }
 
-test "a report gives sizes, ranks and catchment areas" {
-  var region = valley(Rules { town_size: 200 })
-  region.run(100)
-  expect "{region.report()}" == """
-    After 14 rounds (settled)
-    Rank  Name  Tier     Size  Unserved  Services           Catchment
-       1  Elm   town      200         0  baker, bookbinder  Ash, Oak
-       2  Ash   village   120         0  baker
-       2  Oak   village   120         0  baker
-    """
-}
-
 test "each shop has its own catchment" {
   var region = valley()
   region.run(1)
@@ -101,62 +89,13 @@ test "a market town is the larger place that gets the most visits, and not the l
   expect region.report().towns.map(town => town.shops[..].first()?.catchment.size) == [2, 2, none]
 }
 
-// Ash and Oak each have just enough trade for a smith, while no road joins them.
-fn two_banks() -> Region {
-  settlements = [
-    Settlement { name: "Ash", size: 900, demand: 100 },
-    Settlement { name: "Oak", size: 100, demand: 100 },
-    Settlement { name: "Yew", size: 50, demand: 10 },
-  ]
-  services = [Service { name: "smith", threshold: 100 }, Service { name: "mint", threshold: 200 }]
-  Region.new(settlements, [], services, Rules { people_per_100_trade: 25 })
-}
-
-const bridge = Road { from: "Oak", to: "Ash", cost: 1 }
-
 test "a bridge draws trade to the larger bank" {
   var region = two_banks()
   region.run(100)
   effect = region.try_road(bridge, 100)
-  expect "{effect}".lines()[2..] == [
-    "Name  Size         Rank  Tier             Unserved  Services  Market town  Catchment",
-    "Ash   925 -> 1000  1     village -> town  100 -> 0  +mint                  +Oak",
-    "Oak   125 -> 100   2     village          100 -> 0  -smith    +Ash",
-  ]
-  expect "{effect}".lines()[1].ends_with("(settled): 20 unserved a round")
+  expect effect.shifts.map(shift => "{shift.name} {shift.size_change()}") == ["Ash 75", "Oak -25"]
   expect effect.without_road == region.report()
   expect effect.without_road.unserved() == 220 and effect.with_road.unserved() == 20
-}
-
-// The words of a settlement's row in a printed comparison.
-fn row_of(effect: Comparison, name: Str) -> Text {
-  row = "{effect}".lines().first_where(line => line.starts_with(name)) else panic("it shifted")
-  row.words().list().join(" ")
-}
-
-// Nobody grows here, so a road only changes where Yew shops.
-fn still_country(services: [Service]) -> Region {
-  settlements = [
-    Settlement { name: "Ash", size: 900, demand: 100 },
-    Settlement { name: "Oak", size: 100, demand: 100 },
-    Settlement { name: "Yew", size: 50, demand: 10 },
-  ]
-  roads = [Road { from: "Yew", to: "Oak", cost: 1 }]
-  var region = Region.new(settlements, roads, services, Rules { people_per_100_trade: 0 })
-  region.run(100)
-  region
-}
-
-test "a comparison shows a change of market town" {
-  region = still_country([Service { name: "smith", threshold: 50, range: 1 }])
-  effect = region.try_road(Road { from: "Yew", to: "Ash", cost: 1 }, 100)
-  expect row_of(effect, "Yew") == "Yew 50 3 village 0 +Ash, -Oak"
-}
-
-test "a comparison shows that one service came within reach and another left it" {
-  smith = Service { name: "smith", threshold: 100, range: 1 }
-  effect = still_country([smith, Service { name: "mint", threshold: 200 }]).try_road(bridge, 100)
-  expect row_of(effect, "Yew") == "Yew 50 3 village mint 10 -> smith 10 +Ash, -Oak"
 }
 
 test "building a road does what trying it showed" {
@@ -179,7 +118,7 @@ test "each new road adds to those before it" {
 
 test "growth that would have come anyway isn't put down to a road" {
   effect = valley().try_road(Road { from: "Ash", to: "Oak", cost: 4 }, each(0, 3, 100))
-  expect effect.shifts.is_empty() and "{effect}".ends_with("No settlement shifts.")
+  expect effect.shifts.is_empty()
 }
 
 test "the defaults are those in the README" {

@@ -53,3 +53,16 @@ pub fn pair_and_oak() -> Region {
 }
 
 pub const elm_to_oak = Road { from: "Elm", to: "Oak", cost: 40 }
+
+// Ash and Oak each have just enough trade for a smith, while no road joins them.
+pub fn two_banks() -> Region {
+  settlements = [
+    Settlement { name: "Ash", size: 900, demand: 100 },
+    Settlement { name: "Oak", size: 100, demand: 100 },
+    Settlement { name: "Yew", size: 50, demand: 10 },
+  ]
+  services = [Service { name: "smith", threshold: 100 }, Service { name: "mint", threshold: 200 }]
+  Region.new(settlements, [], services, Rules { people_per_100_trade: 25 })
+}
+
+pub const bridge = Road { from: "Oak", to: "Ash", cost: 1 }

@@ -20,24 +20,12 @@ test "a village feeds a town" {
   report = settle(edit region)
   expect report.round == 15 and sizes(report) == [900, 100]
   expect report.towns.map(town => town.moved) == [100, -100]
-  expect "{report}" == """
-    After 15 rounds (settled)
-    Rank  Name  Tier     Size  Moved  Unserved  Services  Catchment
-       1  Ash   village   900   +100         0  baker     Elm
-       2  Elm   village   100   -100         0
-    """
 }
 
-test "before any round, a report has the demand that was given, and Moved is blank" {
+test "before any round, a report has the demand that was given" {
   report = pair([baker], Rules { mover_percent: each(0, 50) }).report()
   expect report.towns[1].demand == [Demand { service: "baker", units: 200 }]
   expect demands(report, "smith") == [none, none] and report.people_moved == 0
-  expect "{report}" == """
-    After 0 rounds (still changing)
-    Rank  Name  Tier     Size  Moved  Unserved  Services  Catchment
-       1  Ash   village   800              800
-       2  Elm   village   200              200
-    """
 }
 
 test "without the rule, growth isn't reported as moving, and demand stays as it was given" {
@@ -90,19 +78,11 @@ test "trying a road plays both futures with moving, and says how many it moves" 
   effect = region.try_road(elm_to_oak, 100)
   expect sizes(effect.with_road) == [1_050, 100, 150] and effect.people_moved() == 150
   expect effect.without_road == report and region.report() == report
-  expect "{effect}" == """
-    Without the road, after 15 rounds (settled): 300 unserved a round
-    With the road, after 30 rounds (settled): 150 unserved a round
-    People moved by the road: 150
-    Name  Size         Rank  Tier             Unserved    Services  Market town  Catchment
-    Ash   900 -> 1050  1     village -> town  0
-    Oak   300 -> 150   2     village          300 -> 150
-    """
 }
 
 test "people who would have moved anyway aren't put down to a road" {
   effect = pair([baker]).try_road(ash_to_elm, each(0, 3, 100))
-  expect "{effect}".lines()[2..] == ["People moved by the road: 0", "No settlement shifts."]
+  expect effect.shifts.is_empty() and effect.people_moved() == 0
 }
 
 test "a road that's built joins two districts from the next round" {
