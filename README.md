@@ -185,9 +185,9 @@ They're about a `Region`, its events and its `report()`. **What `try_road` retur
 Shares of visits are worked out in floats. So "every unit goes to one center" also rests on a check that's made each time demand is divided, and that would panic if the rounding were too far off.
 
 ## What else is only tested
-- That `Region.new` accepts every valid map, and gives the right `Problem` for the others. tests/limits.tests compares the refusals of generated maps with a plain version of the limits.
+- That `Region.new` accepts every valid map, and gives the right `Problem` for the others. tests/refusals.tests compares the refusals of generated maps with a plain version of the limits.
 - How long calls take. test/speed.stet times maps of 10,000 settlements with movers, with and without largest sizes.
 - That calls finish. This is proved only for finding routes and for working out movers' dues.
 - That calls don't panic. Indexes and arithmetic that the compiler can't prove safe are checked at run time. The tests include the largest amounts, a center of size 2^56, and a map of 2,500 settlements, with and without movers and largest sizes.
 
-Generated maps of five settlements and two services are compared round by round with a plain version of the rules, in tests/plain.tests. They have whole and fractional exponents, with and without movers and largest sizes, and cover both of `try_road`'s futures and the shifts between them. Shares and their ties are also compared with exact whole-number ones, in tests/ties.tests for visits and in model/moving.tests for movers.
+Generated maps of five settlements and two services are compared round by round with a plain version of the rules, in tests/plain.tests. They have whole and fractional exponents, with and without movers and largest sizes, and cover both of `try_road`'s futures and the shifts between them. Shares and their ties are also compared with exact whole-number ones, in tests/visits.tests for visits and in model/moving.tests for movers.

@@ -1,10 +1,15 @@
 // Plays a region and reads its reports, for the tests in this folder.
 
-import markettowns { Region, Report }
+import markettowns { Amount, Region, Report }
 
 // The sizes, in order of name.
 pub fn sizes(report: Report) -> List<Size> {
   report.towns.sorted_by(town => town.name).map(town => town.size)
+}
+
+// The demands for a service, in order of name.
+pub fn demands(report: Report, service: Str) -> List<Amount?> {
+  report.towns.sorted_by(town => town.name).map(town => town.demand_for(service))
 }
 
 pub fn play(edit region: Region) -> List<Text> { region.play_round().map(event => "{event}") }

@@ -1,6 +1,34 @@
-// Checks who gets the odd unit in a tie, against shares that are worked out in whole numbers.
+// How customers divide their visits, and who gets the odd unit in a tie.
 
-import markettowns { Region, Road, Rules, Service, Settlement }
+import markettowns { Exponent, Region, Road, Rules, Service, Settlement }
+
+// The units that Ash spends at home, in Elm and in Oak. Each of those is four times as large as the
+// one before, and with the local cost of 1, four times as far.
+fn visits_from_ash(size_exponent: Exponent, distance_exponent: Exponent) -> List<Size> {
+  settlements = [
+    Settlement { name: "Ash", size: 4, demand: 273 },
+    Settlement { name: "Elm", size: 16, demand: 0 },
+    Settlement { name: "Oak", size: 64, demand: 0 },
+  ]
+  roads = [Road { from: "Ash", to: "Elm", cost: 3 }, Road { from: "Elm", to: "Oak", cost: 12 }]
+  services = [Service { name: "baker", threshold: 0 }]
+  var region = Region.new(settlements, roads, services, Rules { size_exponent, distance_exponent })
+  region.play_round()
+  region.report().towns.reversed().map(town => town.shops[0].trade)
+}
+
+test visits_from_ash {
+  0.0, 0.0  => [91, 91, 91]
+  1.0, 1.0  => [91, 91, 91]
+  1.0, 2.0  => [208, 52, 13]
+  1.5, 1.0  => [39, 78, 156]
+  1.0, 1.5  => [156, 78, 39]
+  0.5, 0.0  => [39, 78, 156]
+  0.0, 0.5  => [156, 78, 39]
+  2.5, 0.5  => [1, 16, 256]
+  10.0, 9.5 => [39, 78, 156]
+  9.5, 10.0 => [156, 78, 39]
+}
 
 // The units that a farm spends at each center, given their sizes and the costs of its roads to
 // them. The farm is the first center, so the first cost has to be 0.
