@@ -1,6 +1,6 @@
 // How people move, and where they go when a settlement is full.
 
-import markettowns { Percent, PositiveAmount, Region, Road, Rules, Service, Settlement }
+import markettowns { Amount, Percent, PositiveAmount, Region, Road, Rules, Service, Settlement }
 import ./helpers { demands, play, play_for_sizes, settle, sizes }
 import ./maps { ash_to_elm, baker, half_move, pair, place }
 
@@ -155,4 +155,25 @@ test "a settlement is over its room by even a fraction of a mover" {
   rules = Rules { mover_percent: 50, growth_percent: 100 }
   var region = Region.new(settlements, roads, services, rules)
   expect sizes(settle(edit region)) == [975, 615, 410, 50] and region.round == 2
+}
+
+// Only the hut can have both trade and room.
+fn full_town_and_hut(hut_demand: Amount) -> Region {
+  settlements = [
+    Settlement { ..place("Ash", 1_000), largest_size: 1_000 },
+    Settlement { name: "Elm", size: 1_000, demand: 0 },
+    Settlement { name: "Hut", size: 10, demand: hut_demand },
+  ]
+  roads = [ash_to_elm, Road { from: "Elm", to: "Hut", cost: 3 }]
+  services = [Service { name: "baker", threshold: 1, range: 0 }]
+  Region.new(settlements, roads, services, Rules { mover_percent: 80 })
+}
+
+test "one unit of trade draws all the movers that a full town can't hold" {
+  var region = full_town_and_hut(1)
+  report = settle(edit region)
+  expect report.round == 22 and sizes(report) == [1_000, 200, 810] and report.people_moved == 1
+
+  var idle = full_town_and_hut(0)
+  expect settle(edit idle).towns.all(town => town.moved == 0) and idle.round == 2
 }

@@ -34,6 +34,39 @@ test "a refusal says what to mend" {
   ]
 }
 
+test "of several faults, each is named once those before it are mended" {
+  misspelled: Map<Text, Amount> = Map.of_pairs([("bakr", 5)])
+  var settlements: List<Settlement> = [
+    Settlement {
+      name: "Ash",
+      size: 800,
+      demand: 500,
+      demand_by_service: misspelled,
+      largest_size: 799,
+    },
+    place("Ash", 100),
+  ]
+  var services = List.filled(2, Service { name: "baker", threshold: 200 })
+  var rules = Rules { city_size: 999 }
+  roads = [Road { from: "Ash", to: "Yew", cost: 3 }]
+  expect Region.new(settlements, roads, services, rules) fails :city_smaller_than_town
+
+  rules = Rules {}
+  expect Region.new(settlements, roads, services, rules) fails :duplicate_settlement("Ash")
+
+  settlements[1].name = "Elm"
+  expect Region.new(settlements, roads, services, rules) fails :duplicate_service("baker")
+
+  services.truncate(1)
+  expect Region.new(settlements, roads, services, rules) fails :unknown_service("bakr")
+
+  settlements[0].demand_by_service = Map()
+  expect Region.new(settlements, roads, services, rules) fails :starts_above_largest_size("Ash")
+
+  settlements[0].largest_size = none
+  expect Region.new(settlements, roads, services, rules) fails :unknown_settlement("Yew")
+}
+
 test "a city can't be smaller than a town" {
   expect Region.new([], [], [], Rules { town_size: 9, city_size: 8 }) fails :city_smaller_than_town
   expect Region.new([], [], [], Rules { town_size: 9, city_size: 9 }) succeeds
@@ -58,6 +91,13 @@ test "a road to nowhere is refused" {
   road = Road { from: "Ash", to: "Yew", cost: 1 }
   expect region.try_road(road, 9) fails :unknown_settlement("Yew")
   expect region.add_road(road) fails :unknown_settlement("Yew")
+}
+
+test "names keep their case" {
+  settlements = [Settlement { name: "Ash", size: 800, demand: 500 }, place("ash", 300)]
+  var region = Region.new(settlements, [], [Service { name: "baker", threshold: 200, range: 3 }])
+  expect region.add_road(Road { from: "ASH", to: "ash", cost: 3 }) fails :unknown_settlement("ASH")
+  expect sizes(settle(edit region)) == [900, 360] and region.round == 15
 }
 
 test "a settlement may start at its largest size, but not above it" {
@@ -198,6 +238,15 @@ test "a map is refused first for a largest size, then for 2^56, and then for the
   expect refusal_of_hungry_map(0xffff_ffff, none)
     == "this much demand could take a center's trade or size past 2^56"
   expect refusal_of_hungry_map(20, none) == "movers could take Ash's demand for baker past 2^32 - 1"
+}
+
+test "both limits on demand come before a road to nowhere" {
+  ash = Settlement { name: "Ash", size: 1, demand: 0xffff_ffff }
+  settlements = [ash, place("Elm", 4)]
+  roads = [Road { from: "Ash", to: "Yew", cost: 3 }]
+  fertile = Rules { people_per_100_trade: 0xffff_ffff }
+  expect Region.new(settlements, roads, [baker], fertile) fails :too_much_demand
+  expect Region.new(settlements, roads, [baker], half_move) fails :too_much_demand_with_movers(_, _)
 }
 
 // The rest compares the refusals of drawn maps with a plain version of the limits.

@@ -1,9 +1,9 @@
 // Trying a road, and building one.
 
-import markettowns { Report, Road }
+import markettowns { Custom, Region, Report, Road, Service, Settlement }
 import ./helpers { play_for_sizes, settle, sizes }
 import ./maps {
-  ash_to_elm, baker, bridge, elm_to_oak, first_map, pair, pair_and_oak, two_banks, valley,
+  ash_to_elm, baker, bridge, elm_to_oak, first_map, pair, pair_and_oak, place, two_banks, valley,
 }
 
 test "a bridge draws trade to the larger bank" {
@@ -74,4 +74,22 @@ test "trying a road keeps the largest sizes" {
 test "the future without the road keeps them too" {
   effect = first_map(850).try_road(Road { from: "Elm", to: "Oak", cost: 2 }, 100)
   expect sizes(effect.without_road) == [850, 354, 480] and sizes(effect.with_road)[0] == 850
+}
+
+test "a village keeps its bookbinder when a road joins it to a city" {
+  settlements = [
+    Settlement { name: "Elm", size: 500, demand: 1_000 },
+    Settlement { name: "Ash", size: 5_000, demand: 500 },
+  ]
+  var region = Region.new(settlements, [], [Service { name: "bookbinder", threshold: 1_000 }])
+  expect sizes(settle(edit region)) == [5_000, 700] and region.round == 17
+
+  region.add_road(ash_to_elm)
+  expect region.run(100).is_empty() and region.is_settled and region.round == 32
+
+  report = region.report()
+  expect sizes(report) == [5_000, 800]
+  expect report.town("Elm")?.shop("bookbinder")?.catchment
+    == [Custom { from: "Elm", units: 1_000 }, Custom { from: "Ash", units: 500 }]
+  expect report.towns.all(town => town.market_town is none and town.catchment.is_empty())
 }

@@ -1,8 +1,8 @@
 // Starting a region and playing its rounds.
 
 import markettowns { Amount, Region, Rules, Service, Settlement }
-import ./helpers { settle }
-import ./maps { baker, half_move, pair, valley }
+import ./helpers { settle, sizes }
+import ./maps { ash_to_elm, baker, half_move, pair, place, valley }
 
 test "bakers open everywhere, and one bookbinder in the largest center" {
   var region = valley()
@@ -32,6 +32,20 @@ test "a map with no settlements, or no services, settles at once" {
   before = region.report()
   after = settle(edit region)
   expect after.round == 1 and after.towns == before.towns
+}
+
+test "a failing shop that may never close keeps a map from settling" {
+  settlements = [Settlement { name: "Ash", size: 800, demand: 500 }, place("Elm", 300)]
+  services = [Service { name: "baker", threshold: 300, range: 3, patience: 0xffff_ffff }]
+  var region = Region.new(settlements, [], services)
+  expect sizes(settle(edit region)) == [900, 360] and region.round == 15
+
+  region.add_road(ash_to_elm)
+  expect region.run(100).is_empty() and not region.is_settled and region.round == 115
+
+  report = region.report()
+  shop = report.town("Elm")?.shop("baker") else panic("it hasn't closed")
+  expect sizes(report) == [905, 354] and shop.trade == 271 and shop.short_rounds == 100
 }
 
 test "the defaults are those in the README" {

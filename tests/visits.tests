@@ -57,6 +57,21 @@ test "of two centers that are each owed half a unit, the earlier gets it" {
   expect visits(10, [300, 100], [0, 0]) == [8, 2]
 }
 
+test "small demands all round one way" {
+  hamlets = List.filled_by(100, at => "H{at}")
+  settlements = [
+    Settlement { name: "Ash", size: 510, demand: 0 },
+    Settlement { name: "Elm", size: 490, demand: 0 },
+  ] + hamlets.map(name => Settlement { name, size: 1, demand: 1 })
+  roads = hamlets.flat_map(from => ["Ash", "Elm"].map(to => Road { from, to, cost: 3 }))
+  var region = Region.new(settlements, roads, [Service { name: "baker", threshold: 0, range: 3 }])
+  region.play_round()
+
+  report = region.report()
+  expect ["Ash", "Elm"].map(name => report.town(name)?.shop("baker")?.trade) == [100, 0]
+  expect report.town("Ash")?.catchment == hamlets
+}
+
 // Each unit goes to the center that's furthest below its exact share, or the earliest of those.
 fn exact_visits(demand: Int, pulls: [Int]) -> List<Size> {
   var units = pulls.map(pull => Size(demand * pull / pulls.sum()))
