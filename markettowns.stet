@@ -10,6 +10,7 @@ import ./model/land { Land, are_distinct }
 import ./model/market { Market }
 import ./model/moving
 import ./model/news { are_about_different_shops, events_in, is_true_of, tells_changes }
+import ./model/pull
 import ./model/report
 import ./model/travel { covers }
 
@@ -28,7 +29,7 @@ pub type PositiveAmount = inputs.PositiveAmount
 
 pub type Report = report.Report
 pub type Town = report.Town
-pub type Tier = growth.Tier
+pub type Tier = report.Tier
 pub type Shop = report.Shop
 pub type Custom = report.Custom
 pub type Shortage = report.Shortage
@@ -157,7 +158,7 @@ pub fn Region.play_round(edit self) -> ignorable List<Event> {
     market.follows(
       (old @markets)[at],
       @land.travel,
-      @sizes.map(size => growth.attraction(size, @land.rules)),
+      @sizes.map(size => pull.attraction(size, @land.rules)),
     )
   }
 
@@ -181,7 +182,7 @@ pub fn Region.play_round(edit self) -> ignorable List<Event> {
   @sizes = sizes
   @round += 1
 
-  attraction = @sizes.map(size => growth.attraction(size, @land.rules))
+  attraction = @sizes.map(size => pull.attraction(size, @land.rules))
   largest_first = order_by_size(@sizes)
 
   var events = List<Event>()
@@ -328,15 +329,11 @@ fn Region.next_sizes(self) -> List<Size> {
   claim if not @land.rules.has_movers() { @may_grow_to(result) }
 
   trade = List.filled_by(@sizes.size, center => @markets.sum(market => Int(market.trade[center])))
-  if @land.rules.has_movers() { return moving.next_sizes(@land, @sizes, trade) }
-
-  List.filled_by(@sizes.size, center => {
-    settlement = @land.settlements[center]
-    supported = growth.supported_size(settlement.size, trade[center], @land.rules)
-      else panic("Land.new checked that any center could take all the trade")
-    target = min(supported, settlement.largest_size else supported)
-    growth.next_size(@sizes[center], target, @land.rules.growth_percent)
-  })
+  if @land.rules.has_movers() {
+    moving.next_sizes(@land, @sizes, trade)
+  } else {
+    growth.next_sizes(@land.settlements, @land.rules, @sizes, trade)
+  }
 }
 
 proof fn served_by_road(

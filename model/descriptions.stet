@@ -17,7 +17,7 @@ pub spec fn describes(
     and town.moved
       == (if land.rules.has_movers() { town.size - land.settlements[center].size } else { 0 })
     and town.rank == 1 + sizes.count(size => size > town.size)
-    and town.tier == growth.tier(town.size, land.rules)
+    and town.tier == tier_of(town.size, land.rules)
     and are_shops(town.shops, center, markets, land.settlements)
     and are_demands(town.demand, center, markets)
     and are_shortages(town.unserved, center, markets)

@@ -1,23 +1,28 @@
-// How size draws customers, and how their trade changes size.
+// How centers grow and shrink on their trade, when the rules have no movers.
 
-import ./inputs { Percent, Rules }
+import ./inputs { Percent, Rules, Settlement }
 
-pub type Tier = village | town | city
-
-pub fn tier(size: Size, rules: Rules) -> Tier {
-  claim (result is :city) == (size >= rules.city_size)
-  claim (result is :village) == (size < min(rules.town_size, rules.city_size))
-
-  if size >= rules.city_size { :city } else if size >= rules.town_size { :town } else { :village }
+// Every settlement's size after one round of growth. `trade` is its trade in the last round.
+pub fn next_sizes(
+  settlements: [Settlement],
+  rules: Rules,
+  sizes: [Size],
+  trade: [Int],
+) -> List<Size> {
+  List.filled_by(sizes.size, at => {
+    step_toward(sizes[at], target_size(settlements[at], trade[at], rules), rules.growth_percent)
+  })
 }
 
-pub fn attraction(size: Size, rules: Rules) -> F64 { F64(size).pow(rules.size_exponent) }
-
-pub fn ease(cost: Int, rules: Rules) -> F64 {
-  F64(rules.local_trip_cost + cost).pow(-rules.distance_exponent)
+// The size that a center tends to if its trade stays the same. That's the size that the trade
+// supports, or its largest size if that's smaller.
+fn target_size(settlement: Settlement, trade: Size, rules: Rules) -> Size {
+  supported = supported_size(settlement.size, trade, rules)
+    else panic("Land.new checked that any center could take all the trade")
+  min(supported, settlement.largest_size else supported)
 }
 
-// The size that a center tends to if its trade stays the same. It's none if that's too large to
+// A starting size, plus the people that this trade supports. It's none if that's too large to
 // count.
 pub fn supported_size(starting_size: Size, trade: Size, rules: Rules) -> Size? {
   claim if result is some(size) {
@@ -28,11 +33,12 @@ pub fn supported_size(starting_size: Size, trade: Size, rules: Rules) -> Size? {
   Size.of(starting_size + people)
 }
 
-// The step is rounded up, so that a center gets all the way to its supported size.
-pub fn next_size(size: Size, supported: Size, percent: Percent) -> Size {
-  claim min(size, supported) <= result <= max(size, supported)
-  claim (result == size) == (supported == size)
+// Closes `percent` of the gap between a number of people and its goal. The step is rounded up, so
+// that the goal is reached in the end.
+pub fn step_toward(people: Size, goal: Size, percent: Percent) -> Size {
+  claim min(people, goal) <= result <= max(people, goal)
+  claim (result == people) == (goal == people)
 
-  step = ((supported - size).abs() * percent).ceil_div(100)
-  if supported > size { size + step } else { size - step }
+  step = ((goal - people).abs() * percent).ceil_div(100)
+  if goal > people { people + step } else { people - step }
 }

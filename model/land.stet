@@ -3,6 +3,7 @@
 import ./districts { are_districts, is_cut_off }
 import ./growth
 import ./inputs { Amount, Problem, Road, Rules, Service, Settlement }
+import ./pull
 import ./routes { Link, Route, is_in_range }
 import ./travel { Travel, covers }
 
@@ -47,7 +48,7 @@ spec fn are_links(links: [Link], roads: [Road], settlements: [Settlement]) -> Bo
 
 spec fn has_eases(travel: Travel, rules: Rules) -> Bool {
   every trips in travel.trips {
-    every trip in trips { identical(trip.ease, growth.ease(trip.cost, rules)) }
+    every trip in trips { identical(trip.ease, pull.ease(trip.cost, rules)) }
   }
 }
 
@@ -156,7 +157,7 @@ pub fn Land.demand_at(self, sizes: [Size], service: Str) -> List<Amount> {
 }
 
 fn find_trips(count: Size, links: [Link], range: Size?, rules: Rules) -> Frozen<Travel> {
-  Frozen.of(Travel.new(count, links, range, cost => growth.ease(cost, rules)))
+  Frozen.of(Travel.new(count, links, range, cost => pull.ease(cost, rules)))
 }
 
 fn number_settlements(settlements: [Settlement]) -> Map<Text, Size> fails Problem {

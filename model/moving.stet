@@ -85,7 +85,7 @@ fn next_movers(movers: [Size], rooms: [Size?], trade: [Int], percent: Percent) -
   dues = find_dues(movers, rooms, trade)
 
   kept = List.filled_by(movers.size, at => {
-    growth.next_size(movers[at], min(movers[at], dues[at]), percent)
+    growth.step_toward(movers[at], min(movers[at], dues[at]), percent)
   })
 
   leaving = movers.sum() - kept.sum()

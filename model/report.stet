@@ -3,8 +3,7 @@
 part accounts, descriptions
 
 import unicode
-import ./growth { Tier }
-import ./inputs { Amount, Settlement }
+import ./inputs { Amount, Rules, Settlement }
 import ./land { Land, are_distinct }
 import ./market { Market, units_spent_at }
 import ./shares { Visit, units_to }
@@ -46,6 +45,8 @@ pub data Town {
   // What it wanted of each service in the latest round.
   demand: List<Demand> = [],
 }
+
+pub type Tier = village | town | city
 
 pub data Shop {
   service: Text,
@@ -142,7 +143,7 @@ pub fn describe_towns(
     name: land.settlements[center].name,
     size: sizes[center],
     rank: rank_of(sizes[center], sizes, largest_first),
-    tier: growth.tier(sizes[center], land.rules),
+    tier: tier_of(sizes[center], land.rules),
     shops: [],
     unserved: [],
     market_town: none,
@@ -169,6 +170,13 @@ pub fn describe_towns(
   }
 
   largest_first.map(center => towns[center])
+}
+
+fn tier_of(size: Size, rules: Rules) -> Tier {
+  claim (result is :city) == (size >= rules.city_size)
+  claim (result is :village) == (size < min(rules.town_size, rules.city_size))
+
+  if size >= rules.city_size { :city } else if size >= rules.town_size { :town } else { :village }
 }
 
 fn rank_of(size: Size, sizes: [Size], largest_first: [Size]) -> Size {
