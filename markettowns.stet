@@ -3,10 +3,11 @@
 
 pub module
 
+import ./model/checks { are_distinct }
 import ./model/comparison
 import ./model/growth
 import ./model/inputs
-import ./model/land { Land, are_distinct }
+import ./model/land { Land }
 import ./model/market { Market }
 import ./model/moving
 import ./model/news { are_about_different_shops, events_in, is_true_of, tells_changes }

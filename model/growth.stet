@@ -18,7 +18,7 @@ pub fn next_sizes(
 // supports, or its largest size if that's smaller.
 fn target_size(settlement: Settlement, trade: Size, rules: Rules) -> Size {
   supported = supported_size(settlement.size, trade, rules)
-    else panic("Land.new checked that any center could take all the trade")
+    else panic("check_map found that this size fits, even with all the trade on the map")
   min(supported, settlement.largest_size else supported)
 }
 

@@ -1,7 +1,7 @@
-// Checks the settlements and roads, numbers them, and finds their districts and trips.
+// The map: its settlements and roads, and the districts and trips that those make.
 
+import ./checks { Numbered, are_distinct, are_links, are_numbers, check_map, link_for }
 import ./districts { are_districts, is_cut_off }
-import ./growth
 import ./inputs { Amount, Problem, Road, Rules, Service, Settlement }
 import ./pull
 import ./routes { Link, Route, is_in_range }
@@ -27,24 +27,6 @@ pub type Land {
   claim @travel.trips.size == @settlements.size
   claim has_eases(@travel, @rules)
   claim are_districts(@districts, @settlements.size, @links)
-
-// Each settlement's name leads to its own position, so no two have the same name.
-spec fn are_numbers(numbers: Map<Text, Size>, settlements: [Settlement]) -> Bool {
-  (every at, settlement in settlements { numbers.get(settlement.name) == some(at) })
-    and every name, number in numbers { is_named(settlements, number, name) }
-}
-
-spec fn is_named(settlements: [Settlement], number: Size, name: Str) -> Bool {
-  number < settlements.size and settlements[number].name == name
-}
-
-spec fn are_links(links: [Link], roads: [Road], settlements: [Settlement]) -> Bool {
-  links.size == roads.size and every at, link in links {
-    is_named(settlements, link.from, roads[at].from)
-      and is_named(settlements, link.to, roads[at].to)
-      and link.cost == roads[at].cost
-  }
-}
 
 spec fn has_eases(travel: Travel, rules: Rules) -> Bool {
   every trips in travel.trips {
@@ -108,14 +90,7 @@ pub fn Land.new(settlements: [Settlement], roads: [Road], services: [Service], r
     every service in services { covers(result.travel.range, service.range) }
   }
 
-  if rules.city_size < rules.town_size { fail :city_smaller_than_town }
-  numbers = number_settlements(settlements)
-  check_service_names(settlements, services)
-  check_largest_sizes(settlements)
-  check_total_demand(settlements, services, rules)
-  check_demand_of_movers(settlements, services, rules)
-
-  links = roads.map(road => link_for(road, numbers))
+  Numbered { numbers, links } = take check_map(settlements, roads, services, rules)
   range = longest_range(services)
   travel = find_trips(settlements.size, links, range, rules)
   Land {
@@ -152,87 +127,12 @@ pub fn Land.demand_at(self, sizes: [Size], service: Str) -> List<Amount> {
 
   List.filled_by(@settlements.size, at => {
     @settlements[at].demand_at(sizes[at], service, @rules)
-      else panic("Land.new checked that any settlement could hold all the movers")
+      else panic("check_map found that this demand fits, even with every mover living there")
   })
 }
 
 fn find_trips(count: Size, links: [Link], range: Size?, rules: Rules) -> Frozen<Travel> {
   Frozen.of(Travel.new(count, links, range, cost => pull.ease(cost, rules)))
-}
-
-fn number_settlements(settlements: [Settlement]) -> Map<Text, Size> fails Problem {
-  claim if succeeds { are_numbers(result, settlements) }
-
-  var numbers = Map<Text, Size>()
-  for number, settlement in settlements {
-    if numbers.has(settlement.name) { fail :duplicate_settlement(settlement.name) }
-    numbers[settlement.name] = number
-  }
-
-  numbers
-}
-
-pub spec fn are_distinct(names: [Text]) -> Bool {
-  every j in 0..names.size {
-    every i in 0..j { names[i] != names[j] }
-  }
-}
-
-fn check_service_names(settlements: [Settlement], services: [Service]) fails Problem {
-  claim if succeeds { are_distinct(services.map(service => service.name)) }
-
-  var names = Set<Text>()
-  for service in services {
-    if names.has(service.name) { fail :duplicate_service(service.name) }
-    names.add(service.name)
-  }
-
-  for settlement in settlements {
-    for name, _ in settlement.demand_by_service {
-      if not names.has(name) { fail :unknown_service(name) }
-    }
-  }
-}
-
-fn check_largest_sizes(settlements: [Settlement]) fails Problem {
-  for settlement in settlements {
-    if not settlement.can_hold(settlement.size) { fail :starts_above_largest_size(settlement.name) }
-  }
-}
-
-// If every settlement could take all the trade on the map, then no later sum can overflow.
-fn check_total_demand(settlements: [Settlement], services: [Service], rules: Rules) fails Problem {
-  var total: Size = 0
-  for settlement in settlements {
-    for service in services {
-      total = Size.of(total + settlement.demand_for(service.name)) else fail :too_much_demand
-    }
-  }
-
-  if settlements.any(settlement => growth.supported_size(settlement.size, total, rules) is none) {
-    fail :too_much_demand
-  }
-}
-
-// Each settlement has to be able to hold every mover on the map, since roads may be added later.
-// Like the limit above, this ignores largest sizes.
-fn check_demand_of_movers(settlements: [Settlement], services: [Service], rules: Rules)
-    fails Problem {
-  movers = settlements.sum(settlement => settlement.size - settlement.stayers(rules))
-  for settlement in settlements {
-    crowd = settlement.stayers(rules) + movers
-    for service in services {
-      if settlement.demand_at(crowd, service.name, rules) is none {
-        fail :too_much_demand_with_movers(settlement.name, service.name)
-      }
-    }
-  }
-}
-
-fn link_for(road: Road, numbers: Map<Text, Size>) -> Link fails Problem {
-  from = numbers.get(road.from) else fail :unknown_settlement(road.from)
-  to = numbers.get(road.to) else fail :unknown_settlement(road.to)
-  Link { from, to, cost: u32(road.cost) }
 }
 
 // It's none if some service has no range.

@@ -3,8 +3,9 @@
 part accounts, descriptions
 
 import unicode
+import ./checks { are_distinct }
 import ./inputs { Amount, Rules, Settlement }
-import ./land { Land, are_distinct }
+import ./land { Land }
 import ./market { Market, units_spent_at }
 import ./shares { Visit, units_to }
 import ./sums { sum_in_any_order }
