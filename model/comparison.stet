@@ -1,5 +1,7 @@
 // Sets the future with a new road beside the future without it.
 
+part printing/comparison
+
 import unicode
 import ./report { Report, Town }
 
@@ -68,68 +70,4 @@ fn differ(a: Town, b: Town) -> Bool {
     or a.unserved != b.unserved
     or a.market_town != b.market_town
     or a.catchment != b.catchment
-}
-
-Comparison is Shown {
-  fn text(self) -> Text {
-    var heading = """
-      Without the road, after {@without_road.progress()}: {@without_road.unserved()} unserved a round
-      With the road, after {@with_road.progress()}: {@with_road.unserved()} unserved a round
-      """
-    if @with_road.has_movers { heading.add("\nPeople moved by the road: {@people_moved()}") }
-    if @shifts.is_empty() { return "{heading}\nNo settlement shifts." }
-
-    // A catchment can list thousands of names. It comes last, so that no row is padded to its
-    // width.
-    var rows: List<List<Text>> = [
-      ["Name", "Size", "Rank", "Tier", "Unserved", "Services", "Market town", "Catchment"],
-    ]
-    for shift in @shifts {
-      before = shift.without_road
-      after = shift.with_road
-      rows.push([
-        shift.name,
-        from_to("{before.size}", "{after.size}"),
-        from_to("{before.rank}", "{after.rank}"),
-        from_to(before.tier.name, after.tier.name),
-        unserved_change(before, after),
-        gains_and_losses(shift.services_gained(), shift.services_lost()),
-        market_town_change(before.market_town, after.market_town),
-        gains_and_losses(shift.catchment_gained(), shift.catchment_lost()),
-      ])
-    }
-
-    // The table pads no line's end, but a name may end in a space.
-    columns = unicode.format_table(rows, [])
-    "{heading}\n{columns.lines().map(line => line.trim_end()).join("\n")}"
-  }
-}
-
-fn from_to(before: Str, after: Str) -> Text {
-  if before == after { before } else { "{before} -> {after}" }
-}
-
-// The totals, unless they would hide that one service took the place of another.
-fn unserved_change(before: Town, after: Town) -> Text {
-  if before.unserved != after.unserved and before.unserved_units() == after.unserved_units() {
-    return "{shortages_of(before)} -> {shortages_of(after)}"
-  }
-
-  from_to("{before.unserved_units()}", "{after.unserved_units()}")
-}
-
-fn shortages_of(town: Town) -> Text {
-  town.unserved.map(shortage => "{shortage.service} {shortage.units}").join(", ")
-}
-
-fn market_town_change(before: Text?, after: Text?) -> Text {
-  if before == after { "" } else { gains_and_losses(as_list(after), as_list(before)) }
-}
-
-fn as_list(town: Text?) -> List<Text> {
-  if town is some(name) { [name] } else { [] }
-}
-
-fn gains_and_losses(gained: [Text], lost: [Text]) -> Text {
-  (gained.map(name => "+{name}") + lost.map(name => "-{name}")).join(", ")
 }

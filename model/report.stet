@@ -1,6 +1,6 @@
 // Describes the latest round by name: sizes, ranks and catchment areas.
 
-part accounts, descriptions
+part accounts, descriptions, printing/report
 
 import unicode
 import ./checks { are_distinct }
@@ -80,46 +80,6 @@ pub fn Town.shop(self, service: Str) -> read Shop? {
 // It's none if there's no such service.
 pub fn Town.demand_for(self, service: Str) -> Amount? {
   @demand.first_where(demand => demand.service == service)?.units
-}
-
-Report is Shown {
-  fn text(self) -> Text {
-    var rows: List<List<Text>> = [
-      ["Rank", "Name", "Tier", "Size", "Moved", "Unserved", "Services", "Catchment"],
-    ]
-    for town in @towns {
-      rows.push([
-        "{town.rank}",
-        town.name,
-        town.tier.name,
-        "{town.size}",
-        gain_or_loss(town.moved),
-        "{town.unserved_units()}",
-        town.services().join(", "),
-        town.catchment.join(", "),
-      ])
-    }
-
-    var alignments: List<unicode.Align> = [:right, :left, :left, :right, :right, :right]
-    if not @has_movers {
-      for edit row in rows { row.remove(moved_column) }
-      alignments.remove(moved_column)
-    }
-
-    columns = unicode.format_table(rows, alignments)
-    "After {@progress()}\n{columns.trim_end()}"
-  }
-}
-
-const moved_column = 4
-
-fn gain_or_loss(people: Int) -> Text {
-  if people > 0 { "+{people}" } else if people < 0 { "{people}" } else { "" }
-}
-
-// Such as "14 rounds (settled)".
-pub fn Report.progress(self) -> Text {
-  "{@round.with_noun("round", "rounds")} ({if @is_settled { "settled" } else { "still changing" }})"
 }
 
 // Every settlement, in the order of `largest_first`.
