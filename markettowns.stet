@@ -13,6 +13,10 @@ import ./model/moving
 import ./model/news { are_about_different_shops, events_in, is_true_of, tells_changes }
 import ./model/pull
 import ./model/report
+import ./model/towns {
+  accounts_agree, describe_towns, describes, has_market_town, have_catchments, is_largest_first,
+  units_accounted,
+}
 import ./model/travel { covers }
 
 pub type Percent = inputs.Percent
@@ -238,31 +242,31 @@ pub fn Region.report(self) -> Report {
   claim result.towns.size == @sizes.size
   claim every center in 0..@sizes.size {
     any town in result.towns {
-      report.describes(town, center, @land, @sizes, @markets)
-        and report.has_market_town(town, center, @land, @sizes, @markets)
+      describes(town, center, @land, @sizes, @markets)
+        and has_market_town(town, center, @land, @sizes, @markets)
     }
   }
 
-  claim report.have_catchments(result.towns)
+  claim have_catchments(result.towns)
 
   claim result.towns.sorted((a, b) => a.size > b.size)
 
   // Every unit of the round's demand is in one shop's catchment, or is shown as unserved.
   claim every service in @services() {
     every at, settlement in @land.settlements {
-      report.units_accounted(result.towns, settlement.name, service.name)
+      units_accounted(result.towns, settlement.name, service.name)
         == settlement.wants(@sizes[at], service.name, @land.rules)
     }
   }
 
   largest_first = order_by_size(@sizes)
-  towns = report.describe_towns(@land, @sizes, @markets, largest_first)
+  towns = describe_towns(@land, @sizes, @markets, largest_first)
   prove every at, market in @markets {
     every origin, settlement in @land.settlements {
-      report.units_accounted(towns, settlement.name, market.service.name) == market.demand[origin]
+      units_accounted(towns, settlement.name, market.service.name) == market.demand[origin]
     }
   } by {
-    report.accounts_agree(towns, @land, @sizes, @markets, largest_first, at, origin)
+    accounts_agree(towns, @land, @sizes, @markets, largest_first, at, origin)
   }
 
   Report {
@@ -299,7 +303,7 @@ pub fn Region.try_road(self, road: Road, max_rounds: Size) -> Comparison fails P
 }
 
 fn order_by_size(sizes: [Size]) -> List<Size> {
-  claim report.is_largest_first(result, sizes)
+  claim is_largest_first(result, sizes)
 
   var centers = List.filled_by(sizes.size, center => Size(center))
   centers.sort_by_int(center => -sizes[center])

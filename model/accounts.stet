@@ -1,6 +1,6 @@
 // Adds a report up as its reader would, by name, to show that it accounts for all of the demand.
 
-part of report
+part of towns
 
 // The units of a settlement's demand for a service that are in some shop's catchment, or unserved.
 pub spec fn units_accounted(towns: [Town], name: Str, service: Str) -> Int {

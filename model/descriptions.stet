@@ -1,6 +1,6 @@
-// Says what it means for a report to be true, for the claims in report.stet.
+// Says what it means for a report to be true, for the claims in towns.stet.
 
-part of report
+part of towns
 
 // Whether the town has this center's own name, size, gain, rank, tier, shops, demand and
 // unserved demand.
