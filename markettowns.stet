@@ -8,7 +8,7 @@ import ./model/comparison
 import ./model/growth
 import ./model/inputs
 import ./model/land { Land }
-import ./model/market { Market }
+import ./model/market { Market, total_trade }
 import ./model/moving
 import ./model/news { are_about_different_shops, events_in, is_true_of, tells_changes }
 import ./model/pull
@@ -333,7 +333,7 @@ fn Region.next_sizes(self) -> List<Size> {
   claim if @land.rules.has_movers() { @may_move_to(result) and @land.has_its_people(result) }
   claim if not @land.rules.has_movers() { @may_grow_to(result) }
 
-  trade = List.filled_by(@sizes.size, center => @markets.sum(market => Int(market.trade[center])))
+  trade = List.filled_by(@sizes.size, center => total_trade(@markets, center))
   if @land.rules.has_movers() {
     moving.next_sizes(@land, @sizes, trade)
   } else {

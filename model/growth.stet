@@ -1,13 +1,14 @@
 // How centers grow and shrink on their trade, when the rules have no movers.
 
 import ./inputs { Percent, Rules, Settlement }
+import ./market { TotalTrade }
 
 // Every settlement's size after one round of growth. `trade` is its trade in the last round.
 pub fn next_sizes(
   settlements: [Settlement],
   rules: Rules,
   sizes: [Size],
-  trade: [Int],
+  trade: [TotalTrade],
 ) -> List<Size> {
   List.filled_by(sizes.size, at => {
     step_toward(sizes[at], target_size(settlements[at], trade[at], rules), rules.growth_percent)

@@ -78,6 +78,14 @@ pub fn Market.new(take service: Service, take demand: List<Amount>) -> Market {
   }
 }
 
+// A center's trade in all services together. Unlike its trade in one, this may not fit in a Size,
+// since movers can take the map's demand above the total that was given.
+pub type TotalTrade = Int where it >= 0
+
+pub fn total_trade(markets: [Market], center: Size) -> TotalTrade {
+  markets.sum(market => Int(market.trade[center]))
+}
+
 // Closes shops, opens others, and then sends every customer out, all with this round's `demand`.
 // `largest_first` lists all the centers, and sets the order in which they decide.
 pub fn Market.play_round(

@@ -7,10 +7,11 @@ import ./districts { are_in_order, is_cut_off }
 import ./growth
 import ./inputs { Percent }
 import ./land { Land }
+import ./market { TotalTrade }
 import ./sums { sum_in_any_order }
 
 // Every settlement's size after one round of moving. `trade` is its trade in the last round.
-pub fn next_sizes(land: Land, sizes: [Size], trade: [Int]) -> List<Size> {
+pub fn next_sizes(land: Land, sizes: [Size], trade: [TotalTrade]) -> List<Size> {
   proved require land.keeps_stayers(sizes) and land.has_its_people(sizes)
   proved require land.can_hold(sizes) and trade.size == sizes.size
 
@@ -41,7 +42,7 @@ pub fn next_sizes(land: Land, sizes: [Size], trade: [Int]) -> List<Size> {
   next
 }
 
-fn move_within(district: [Size], edit sizes: [Size], land: Land, trade: [Int]) {
+fn move_within(district: [Size], edit sizes: [Size], land: Land, trade: [TotalTrade]) {
   proved require land.keeps_stayers(sizes) and are_in_order(district, sizes.size)
   proved require land.can_hold(sizes) and trade.size == sizes.size
 
@@ -73,9 +74,13 @@ pub fn people_moved(before: [Size], after: [Size]) -> Size {
 
 // The movers that each of a district's settlements has after one round of moving, given those that
 // it has now, its room and its trade in the last round.
-fn next_movers(movers: [Size], rooms: [Size?], trade: [Int], percent: Percent) -> List<Size> {
-  require rooms.size == movers.size, trade.size == movers.size
-  proved require all_fit(movers, rooms)
+fn next_movers(
+  movers: [Size],
+  rooms: [Size?],
+  trade: [TotalTrade],
+  percent: Percent,
+) -> List<Size> {
+  proved require all_fit(movers, rooms) and trade.size == movers.size
 
   claim result.size == movers.size and result.sum() == movers.sum()
   claim all_fit(result, rooms)
@@ -100,81 +105,129 @@ fn next_movers(movers: [Size], rooms: [Size?], trade: [Int], percent: Percent) -
   List.filled_by(movers.size, at => Size(kept[at] + arrivals[at]))
 }
 
+// While the dues are found, a settlement either shares by its trade, or is full and takes its room.
+type Standing = sharing(TotalTrade) | full(Size)
+
+fn Standing.taken(self) -> Int {
+  if self is :full(room) { room } else { 0 }
+}
+
+fn Standing.weight(self) -> Int {
+  if self is :sharing(trade) { trade } else { 0 }
+}
+
+// The movers that no full settlement has taken, and the trade of the settlements that share them.
+data Pool { movers: Size, trade: Int }
+
 // Shares the movers by trade. Each settlement whose exact share is over its room gets just its
 // room, and the others are shared afresh, until none is over. Only the last sharing is rounded.
-fn find_dues(movers: [Size], rooms: [Size?], trade: [Int]) -> List<Size> {
-  require trade.all(units => units >= 0)
+//
+// That takes some 60 passes at most, however many settlements there are. After a pass, let E be the
+// movers by which the shares were over their rooms, and T the trade that's left in the pool. Say
+// that the next pass fills settlements that have a fraction f of T.
+// 1. Sharing afresh spreads E over T, so they get f * E more than before. They weren't over before,
+//    so the new E is at most f * E. This needs exact shares, and rounded ones could take a pass for
+//    each settlement.
+// 2. They stop sharing, so the new T is (1 - f) * T.
+// 3. f * (1 - f) is at most 1/4, so each pass takes E * T to a quarter or less.
+// 4. E fits in a Size and T in an Int, so E * T starts below 2^119, which is less than 4^60.
+// 5. The next shares are whole multiples of 1/T, so one that's over is over by at least that. By
+//    step 1, none can be once E is less than 1/T, which is when E * T is less than 1.
+fn find_dues(movers: [Size], rooms: [Size?], trade: [TotalTrade]) -> List<Size> {
   proved require all_fit(movers, rooms) and trade.size == movers.size
 
   claim result.size == movers.size and result.sum() == movers.sum() and all_fit(result, rooms)
   claim every at, due in result { due <= movers[at] or trade[at] > 0 }
   claim terminates
 
-  // Exact shares keep the passes few, where rounded ones could take a pass for each settlement. The
-  // movers that are over, times the weight that remains, fall to a quarter or less in each pass,
-  // which allows some 60 passes at most.
-  var taken = List<Size>.filled(movers.size, 0), weights = copy trade
+  var standings = trade.map(units => Standing.sharing(units))
+  var pool = Pool { movers: movers.sum(), trade: trade.sum() }
   loop {
-    invariant are_full_or_sharing(taken, weights, rooms, trade)
-    decreases weights.sum()
+    invariant are_full_or_sharing(standings, rooms, trade)
+    invariant is_pool_of(pool, standings, movers.sum())
+    decreases pool.trade
 
-    if not fill_those_over(movers.sum() - taken.sum(), rooms, edit taken, edit weights) { break }
+    rest = fill_those_over(edit standings, rooms, pool)
+    if rest == pool { break }
+    pool = rest
   }
 
-  people = movers.sum() - taken.sum()
+  shares = if pool.trade > 0 {
+    weights = standings.map(each => each.weight())
 
-  // Once every place with trade is full, the other movers have nowhere to go. Sharing them by where
-  // they live now gives no place more than it has.
-  if weights.all(weight => weight == 0) {
-    weights = List.filled_by(movers.size, at => if trade[at] == 0 { Int(movers[at]) } else { 0 })
-
-    // There are no more movers to share than the remaining settlements have.
-    prove every n in 0..=movers.size { movers[..n].sum() - taken[..n].sum() <= weights[..n].sum() }
-    prove people <= weights.sum()
-  } else {
     // No exact share is over its room, and a room is whole, so rounding up can't pass it.
     prove every at, limit in rooms {
-      if limit is some(room) { people * weights[at] <= room * weights.sum() }
+      if limit is some(room) { pool.movers * weights[at] <= room * weights.sum() }
     }
+
+    share_out(pool.movers, weights)
+  } else {
+    // Every place with trade is full, so the other movers have nowhere to go. Sharing them by where
+    // they live now gives no place more than it has.
+    residents =
+      List.filled_by(movers.size, at => if standings[at] is :full(_) { 0 } else { Int(movers[at]) })
+
+    // There are no more movers to share than the remaining settlements have.
+    prove every n in 0..=movers.size {
+      movers[..n].sum() - standings[..n].sum(each => each.taken()) <= residents[..n].sum()
+    }
+
+    prove pool.movers <= residents.sum()
+    share_out(pool.movers, residents)
   }
 
-  shares = share_out(people, weights)
-  List.filled_by(movers.size, at => Size(taken[at] + shares[at]))
+  dues = List.filled_by(movers.size, at => Size(standings[at].taken() + shares[at]))
+  prove every n in 0..=movers.size {
+    dues[..n].sum() == standings[..n].sum(each => each.taken()) + shares[..n].sum()
+  }
+
+  dues
 }
 
-// Each settlement whose exact share of `people` is over its room takes just its room, and has no
-// weight from then on. Returns whether any was over.
-fn fill_those_over(people: Size, rooms: [Size?], edit taken: [Size], edit weights: [Int]) -> Bool {
-  proved require taken.size == rooms.size and weights.size == rooms.size
-  proved require every weight in weights { weight >= 0 }
+// Fills each settlement whose exact share of the pool is over its room, and returns what's left of
+// the pool.
+fn fill_those_over(edit standings: [Standing], rooms: [Size?], pool: Pool) -> Pool {
+  spec all_movers = pool.movers + (old standings).sum(each => each.taken())
+
+  proved require standings.size == rooms.size
+  proved require pool.trade == standings.sum(each => each.weight())
 
   claim every at, limit in rooms {
-    if limit is some(room) and people * (old weights)[at] > room * (old weights).sum() {
-      (old weights)[at] > 0 and weights[at] == 0 and taken[at] == room
+    before = (old standings)[at]
+    if limit is some(room) and pool.movers * before.weight() > room * pool.trade {
+      before.weight() > 0 and standings[at] == :full(room)
     } else {
-      weights[at] == (old weights)[at] and taken[at] == (old taken)[at]
+      standings[at] == before
     }
   }
 
-  claim result == (weights.sum() < (old weights).sum())
-  claim result or (weights == old weights and taken == old taken)
+  claim is_pool_of(result, standings, all_movers)
+  claim result.trade < pool.trade or (result == pool and standings == old standings)
 
-  whole = weights.sum()
+  var rest = pool
   for at, limit in rooms {
-    if limit is some(room) and i128(people) * weights[at] > i128(room) * whole {
-      taken[at] = room
-      weights[at] = 0
+    weight = standings[at].weight()
+    if limit is some(room) and i128(pool.movers) * weight > i128(room) * pool.trade {
+      standings[at] = :full(room)
+      rest = Pool { movers: rest.movers - room, trade: rest.trade - weight }
     }
   }
 
-  weights.sum() < whole
+  rest
 }
 
-// Each settlement either still shares by its trade, or has taken its room and has no weight.
-spec fn are_full_or_sharing(taken: [Size], weights: [Int], rooms: [Size?], trade: [Int]) -> Bool {
-  taken.size == weights.size == rooms.size == trade.size and every at, room in rooms {
-    (weights[at] == trade[at] and taken[at] == 0)
-      or (weights[at] == 0 and trade[at] > 0 and room == taken[at])
+spec fn is_pool_of(pool: Pool, standings: [Standing], all_movers: Int) -> Bool {
+  pool.movers == all_movers - standings.sum(each => each.taken())
+    and pool.trade == standings.sum(each => each.weight())
+}
+
+// Each settlement either still shares by its own trade, or had trade and has taken its own room.
+spec fn are_full_or_sharing(standings: [Standing], rooms: [Size?], trade: [TotalTrade]) -> Bool {
+  standings.size == rooms.size == trade.size and every at, standing in standings {
+    match standing {
+      :sharing(units) => units == trade[at]
+      :full(room) => trade[at] > 0 and rooms[at] == room
+    }
   }
 }
 

@@ -1,5 +1,7 @@
+fn as_trade(units: [Int]) -> List<TotalTrade> { units.map(each => TotalTrade(each)) }
+
 fn move_freely(movers: [Size], trade: [Int], percent: Percent) -> List<Size> {
-  next_movers(movers, List.filled(movers.size, none), trade, percent)
+  next_movers(movers, List.filled(movers.size, none), as_trade(trade), percent)
 }
 
 test "a settlement loses a part of its excess, rounded up" {
@@ -32,8 +34,13 @@ test "shares are exact beyond what a float or a 64-bit product holds" {
     == [360_287_970_189_640, 360_287_970_189_640, 2 * half - 1 - 720_575_940_379_280]
 }
 
+test "a center's trade in all services may be more than a Size holds" {
+  expect move_freely([0, 4], [3 << 56, 1 << 56], 100) == [3, 1]
+  expect find_dues([0, 4], [2, none], [3 << 56, 1 << 56]) == [2, 2]
+}
+
 test "movers that a full settlement can't hold are shared afresh, until no due is over" {
-  (movers, trade): (List<Size>, List<Int>) = ([400, 200, 150, 100], [800, 400, 300, 0])
+  (movers, trade): (List<Size>, List<TotalTrade>) = ([400, 200, 150, 100], [800, 400, 300, 0])
   expect find_dues(movers, [420, none, none, none], trade) == [420, 246, 184, 0]
   expect find_dues(movers, [420, 240, none, none], trade) == [420, 240, 190, 0]
 }
@@ -107,7 +114,7 @@ test "dues with rooms follow the rule to the person, for large numbers too" (
   movers = places.map(place => Size(place.0)) + [0]
   rooms = places.map(place => place.1.map(spare => Size(Int(place.0) + spare))) + [none]
   trade = places.map(place => Int(place.2) * scale) + [scale]
-  expect find_dues(movers, rooms, trade).map(due => Int(due))
+  expect find_dues(movers, rooms, as_trade(trade)).map(due => Int(due))
     == exact_dues(movers.sum(), rooms, trade)
 }
 
@@ -124,7 +131,7 @@ test "rooms hold, and no mover is lost or stuck, for large numbers too" (
 ) {
   movers = places.map(place => Size(place.0))
   rooms = places.map(place => place.1.map(spare => Size(Int(place.0) + spare)))
-  trade = places.map(place => Int(place.2))
+  trade = places.map(place => TotalTrade(place.2))
 
   next = next_movers(movers, rooms, trade, percent)
   expect next.sum() == movers.sum()
