@@ -67,7 +67,9 @@ pub type Region {
   // With movers, nobody is made or lost, or leaves a district. Without them, nobody moves.
   claim if @land.rules.has_movers() { @land.has_its_people(@sizes) } else { @people_moved == 0 }
   // Each service is played with the demand that each settlement has for it, at its present size.
-  claim every market in @markets { is_for(market, @land, @sizes) }
+  claim every market in @markets { has_present_demand(market, @land, @sizes) }
+  // The trips that were found go as far as every service's range.
+  claim every market in @markets { covers(@land.travel.range, market.service.range) }
   claim are_distinct(@markets.map(market => market.service.name))
   // No call changes the settlements, services or rules that the user gave.
   claim every pub method {
@@ -87,10 +89,10 @@ spec fn Region.has_inputs(
     and identical(@land.rules, rules)
 }
 
-spec fn is_for(market: Market, land: Land, sizes: [Size]) -> Bool {
+// Whether the market's demand is what each settlement wants of its service, at these sizes.
+spec fn has_present_demand(market: Market, land: Land, sizes: [Size]) -> Bool {
   market.demand.size == land.settlements.size
     and sizes.size == land.settlements.size
-    and covers(land.travel.range, market.service.range)
     and every at, settlement in land.settlements {
       market.demand[at] == settlement.wants(sizes[at], market.service.name, land.rules)
     }
@@ -348,7 +350,8 @@ proof fn served_by_road(
   sizes: [Size],
   attraction: [F64],
 ) {
-  require is_for(market, land, sizes), market.follows(before, land.travel, attraction)
+  require has_present_demand(market, land, sizes), covers(land.travel.range, market.service.range)
+  require market.follows(before, land.travel, attraction)
   claim is_served_by_road(market, land)
 
   prove every origin in 0..market.demand.size {

@@ -6,7 +6,7 @@ part proofs/competition
 import ./inputs { Amount }
 import ./shares { Choice, Spending, units_to }
 import ./sums { sum_in_any_order }
-import ./travel { Travel, Trip, starts_at }
+import ./travel { Travel, Trip, has_trip_from }
 
 // What stays fixed during the round. Both lists have an item for each settlement.
 pub data Conditions { travel: read Travel, range: Size?, demand: [Amount], attraction: [F64] }
@@ -77,14 +77,14 @@ pub type Competition {
         == (center < @is_open.size and @is_open[center] and @conditions.connects(origin, center))
     }
   }
-  claim every origin, choices in @choices { @conditions.are_in_order(origin, choices) }
+  claim every origin, choices in @choices { @conditions.have_true_pulls(origin, choices) }
+  claim every choices in @choices { are_ordered_by_center(choices) }
 
-// Each choice has its center's true pull, and they're in order of center.
-spec fn Conditions.are_in_order(self, origin: Int, choices: [Choice]) -> Bool {
-  (every choice in choices { @is_pull(origin, choice) }) and is_rising(choices)
+spec fn Conditions.have_true_pulls(self, origin: Int, choices: [Choice]) -> Bool {
+  every choice in choices { @is_pull(origin, choice) }
 }
 
-spec fn is_rising(choices: [Choice]) -> Bool {
+spec fn are_ordered_by_center(choices: [Choice]) -> Bool {
   every j in 0..choices.size {
     every i in 0..j { choices[i].center < choices[j].center }
   }
@@ -199,7 +199,7 @@ pub fn Competition.close(edit self, center: Size) {
       every other: Size {
         offers(choices, other)
           == (offers((old @choices)[origin], other)
-            and not (other == center and starts_at(trips[..at], origin)))
+            and not (other == center and has_trip_from(trips[..at], origin)))
       }
     }
 
@@ -220,7 +220,7 @@ fn Competition.open(edit self, center: Size) {
       every other: Size {
         offers(choices, other)
           == (offers((old @choices)[origin], other)
-            or (other == center and starts_at(trips[..at], origin)))
+            or (other == center and has_trip_from(trips[..at], origin)))
       }
     }
 
@@ -237,7 +237,9 @@ fn add_in_order(edit choices: List<Choice>, choice: Choice) {
     identical(each, choice) or any other in old choices { identical(each, other) }
   }
 
-  claim if is_rising(old choices) and not offers(old choices, choice.center) { is_rising(choices) }
+  claim if are_ordered_by_center(old choices) and not offers(old choices, choice.center) {
+    are_ordered_by_center(choices)
+  }
 
   choices.insert(choices.partition_point(other => other.center < choice.center), choice)
 }
@@ -251,7 +253,7 @@ fn remove_center(edit choices: List<Choice>, center: Size) {
     any other in old choices { identical(each, other) }
   }
 
-  claim if is_rising(old choices) { is_rising(choices) }
+  claim if are_ordered_by_center(old choices) { are_ordered_by_center(choices) }
 
   choices.retain(choice => choice.center != center)
 }

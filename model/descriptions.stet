@@ -141,9 +141,3 @@ spec fn adds_service(
     and are_shops(town.shops[before.shops.size..], center, [market], settlements)
     and are_shortages(town.unserved[before.unserved.size..], center, [market])
 }
-
-spec fn have_distinct_names(settlements: [Settlement]) -> Bool {
-  every j in 0..settlements.size {
-    every i in 0..j { settlements[i].name != settlements[j].name }
-  }
-}

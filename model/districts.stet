@@ -12,7 +12,9 @@ pub fn find(count: Size, links: [Link]) -> List<List<Size>> {
   var districts = List<List<Size>>()
   for first in 0..count {
     invariant every members in districts { is_district(members, count, links) }
-    invariant every place, is_done in is_placed { not is_done or is_listed(districts, place) }
+    invariant every place, is_done in is_placed {
+      not is_done or is_in_a_district(districts, place)
+    }
 
     if is_placed[first] { continue }
 
@@ -26,7 +28,7 @@ pub fn find(count: Size, links: [Link]) -> List<List<Size>> {
 
 fn joined_to(edit search: Search, first: Size) -> List<Size> {
   claim search.links == old search.links and search.count() == (old search).count()
-  claim result.has(first) and are_in_order(result, search.count())
+  claim result.has(first) and are_ascending_below(result, search.count())
   claim every place: Size { result.has(place) == is_joined(place, first, search.links) }
 
   search.fares_to(first, none).map(fare => fare.origin).sorted()
@@ -35,10 +37,10 @@ fn joined_to(edit search: Search, first: Size) -> List<Size> {
 // Each list is a district, and no settlement is left out.
 pub spec fn are_districts(districts: [List<Size>], count: Int, links: [Link]) -> Bool {
   (every members in districts { is_district(members, count, links) })
-    and every place in 0..count { is_listed(districts, place) }
+    and every place in 0..count { is_in_a_district(districts, place) }
 }
 
-spec fn is_listed(districts: [List<Size>], place: Int) -> Bool {
+spec fn is_in_a_district(districts: [List<Size>], place: Int) -> Bool {
   any members in districts {
     any member in members { member == place }
   }
@@ -46,12 +48,13 @@ spec fn is_listed(districts: [List<Size>], place: Int) -> Bool {
 
 // Whether these are just the settlements that have a route to one of them.
 pub spec fn is_district(members: [Size], count: Int, links: [Link]) -> Bool {
-  are_in_order(members, count) and any first in members {
+  are_ascending_below(members, count) and any first in members {
     every place: Size { members.has(place) == is_joined(place, first, links) }
   }
 }
 
-pub spec fn are_in_order(members: [Size], count: Int) -> Bool {
+// Whether each number is larger than the one before, and less than `count`.
+pub spec fn are_ascending_below(members: [Size], count: Int) -> Bool {
   (every member in members { member < count }) and every j in 0..members.size {
     every i in 0..j { members[i] < members[j] }
   }

@@ -4,7 +4,9 @@ import ./competition { Competition, Conditions }
 import ./inputs { Amount, Service }
 import ./shares { Spending, units_to }
 import ./travel { Travel }
-import ./turnover { Opening, Turnover, after_closings, after_openings, are_due, are_viable }
+import ./turnover {
+  Opening, Turnover, after_closings, after_openings, meet_closing_rule, meet_opening_rule,
+}
 
 // Every list has an item for each settlement, and describes the latest round.
 pub type Market {
@@ -43,8 +45,10 @@ pub spec fn Market.follows(self, before: Market, travel: Travel, attraction: [F6
   conditions = Conditions { travel, range: @service.range, demand: @demand, attraction }
   survivors = after_closings(before.is_open, @turnover.closed)
   @turnover.lists_changes(before.is_open, @is_open)
-    and are_due(@turnover.closed, before.is_open, before.short_rounds, @service, conditions)
-    and are_viable(@turnover.opened, survivors, @service, conditions)
+    and meet_closing_rule(
+      @turnover.closed, before.is_open, before.short_rounds, @service, conditions,
+    )
+    and meet_opening_rule(@turnover.opened, survivors, @service, conditions)
     and @counts_short_rounds(before)
     and (every origin, spending in @spending {
       conditions.is_well_spent(origin, spending, @is_open)
@@ -139,7 +143,7 @@ fn close_shops(
 
   claim identical(rivals.conditions, old rivals.conditions)
   claim rivals.is_open == after_closings(old rivals.is_open, result)
-  claim are_due(result, old rivals.is_open, short_rounds, service, rivals.conditions)
+  claim meet_closing_rule(result, old rivals.is_open, short_rounds, service, rivals.conditions)
 
   var closed = List<Size>()
   for center in reverse largest_first {
@@ -161,13 +165,13 @@ fn open_shops(
 ) -> List<Opening> {
   claim identical(rivals.conditions, old rivals.conditions)
   claim rivals.is_open == after_openings(old rivals.is_open, result)
-  claim are_viable(result, old rivals.is_open, service, rivals.conditions)
+  claim meet_opening_rule(result, old rivals.is_open, service, rivals.conditions)
   claim every opening in result { was_open.get(opening.center) == false }
 
   var opened = List<Opening>()
   for center in largest_first {
     invariant rivals.is_open == after_openings(old rivals.is_open, opened)
-    invariant are_viable(opened, old rivals.is_open, service, rivals.conditions)
+    invariant meet_opening_rule(opened, old rivals.is_open, service, rivals.conditions)
 
     // Most centers have no chance in most rounds, and the bound finds that out far sooner.
     if was_open[center] or rivals.most_trade(center) < service.threshold { continue }

@@ -3,7 +3,7 @@
 part proofs/moving
 
 import decimal
-import ./districts { are_in_order, is_cut_off }
+import ./districts { are_ascending_below, is_cut_off }
 import ./growth
 import ./inputs { Percent }
 import ./land { Land }
@@ -43,7 +43,7 @@ pub fn next_sizes(land: Land, sizes: [Size], trade: [TotalTrade]) -> List<Size> 
 }
 
 fn move_within(district: [Size], edit sizes: [Size], land: Land, trade: [TotalTrade]) {
-  proved require land.keeps_stayers(sizes) and are_in_order(district, sizes.size)
+  proved require land.keeps_stayers(sizes) and are_ascending_below(district, sizes.size)
   proved require land.can_hold(sizes) and trade.size == sizes.size
 
   claim land.keeps_stayers(sizes) and land.can_hold(sizes)

@@ -47,7 +47,7 @@ pub fn is_within(cost: Int, range: Size?) -> Bool {
 pub data Fare { origin: Size, cost: Int }
 
 // Whether `origin` has a fare of `cost` or less.
-pub spec fn has_fare(fares: [Fare], origin: Int, cost: Int) -> Bool {
+pub spec fn has_fare_up_to(fares: [Fare], origin: Int, cost: Int) -> Bool {
   any fare in fares { fare.origin == origin and fare.cost <= cost }
 }
 
@@ -102,14 +102,14 @@ pub fn Search.new(count: Size, links: [Link]) -> Search {
 pub fn Search.fares_to(edit self, center: Size, range: Size?) -> List<Fare> {
   claim terminates
   claim @links == old @links
-  claim are_real(result, center, range, @links)
+  claim are_route_costs_in_range(result, center, range, @links)
   claim every route: Route {
     if route.leads_to(center, @links) and is_in_range(route.cost(), range) {
-      has_fare(result, route.origin, route.cost())
+      has_fare_up_to(result, route.origin, route.cost())
     }
   }
 
-  claim is_in_order(result)
+  claim are_fares_cheapest_first(result)
   claim @count() == (old self).count() and every fare in result { fare.origin < @count() }
 
   var found = List<Fare>(), queue = Heap<Fare>()
@@ -118,15 +118,15 @@ pub fn Search.fares_to(edit self, center: Size, range: Size?) -> List<Fare> {
   loop {
     decreases (@is_found.count(is_found => not is_found), queue.size)
     invariant is_heap(queue.items(), is_cheaper)
-    invariant is_in_order(found)
+    invariant are_fares_cheapest_first(found)
     invariant every done in found {
       every waiting in queue.items() { done.cost <= waiting.cost }
     }
 
-    invariant are_real(found, center, range, @links)
-      and are_real(queue.items(), center, range, @links)
-    invariant every place, is_found in @is_found { is_found == starts_at(found, place) }
-    invariant are_listed(@least_costs, found, queue.items())
+    invariant are_route_costs_in_range(found, center, range, @links)
+      and are_route_costs_in_range(queue.items(), center, range, @links)
+    invariant every place, is_found in @is_found { is_found == has_fare_from(found, place) }
+    invariant are_found_or_queued(@least_costs, found, queue.items())
     invariant is_at_most(@least_costs, center, 0)
     invariant every done in found {
       done.origin < @arrivals.size
@@ -139,7 +139,7 @@ pub fn Search.fares_to(edit self, center: Size, range: Size?) -> List<Fare> {
     found.push(fare)
 
     for at, leg in @arrivals[fare.origin] {
-      invariant are_listed(@least_costs, found, queue.items())
+      invariant are_found_or_queued(@least_costs, found, queue.items())
       invariant every done in found[..found.size - 1] {
         are_offered(@arrivals[done.origin], done.cost, range, @least_costs)
       }
@@ -156,15 +156,20 @@ pub fn Search.fares_to(edit self, center: Size, range: Size?) -> List<Fare> {
 
   prove every route: Route {
     if route.leads_to(center, @links) and is_in_range(route.cost(), range) {
-      has_fare(found, route.origin, route.cost())
+      has_fare_up_to(found, route.origin, route.cost())
     }
   } by {
     covers_route(found, route, center, range, @links)
   }
 
   for at, fare in found {
-    invariant every place, is_found in @is_found { not is_found or starts_at(found[at..], place) }
-    invariant every place, least in @least_costs { least is none or starts_at(found[at..], place) }
+    invariant every place, is_found in @is_found {
+      not is_found or has_fare_from(found[at..], place)
+    }
+
+    invariant every place, least in @least_costs {
+      least is none or has_fare_from(found[at..], place)
+    }
 
     @least_costs[fare.origin] = none
     @is_found[fare.origin] = false
@@ -183,14 +188,14 @@ fn offer(edit queue: Heap<Fare>, edit least_costs: [Int?], fare: Fare) {
 fn is_cheaper(a: Fare, b: Fare) -> Bool { a.cost < b.cost }
 
 // Each is within range, and is what some route costs.
-spec fn are_real(fares: [Fare], center: Int, range: Size?, links: [Link]) -> Bool {
+spec fn are_route_costs_in_range(fares: [Fare], center: Int, range: Size?, links: [Link]) -> Bool {
   every fare in fares {
     is_in_range(fare.cost, range) and has_route(links, fare.origin, center, fare.cost)
   }
 }
 
 // The cheapest are first, and no two have the same origin.
-spec fn is_in_order(fares: [Fare]) -> Bool {
+spec fn are_fares_cheapest_first(fares: [Fare]) -> Bool {
   every j in 0..fares.size {
     every i in 0..j {
       fares[i].cost <= fares[j].cost and fares[i].origin != fares[j].origin

@@ -85,7 +85,7 @@ fn rank_of(size: Size, sizes: [Size], largest_first: [Size]) -> Size {
 
 fn add_service(edit towns: [Town], market: Market, settlements: [Settlement]) {
   proved require towns.size == settlements.size and market.demand.size == settlements.size
-  proved require have_distinct_names(settlements)
+  proved require are_distinct(settlements.map(each => each.name))
   claim towns.size == old towns.size
   claim every center, town in towns {
     adds_service(town, (old towns)[center], center, market, settlements)
@@ -113,7 +113,8 @@ fn add_service(edit towns: [Town], market: Market, settlements: [Settlement]) {
 
 // For each center, the units that each settlement brought it.
 fn catchments_of(market: Market, settlements: [Settlement]) -> List<List<Custom>> {
-  proved require market.demand.size == settlements.size and have_distinct_names(settlements)
+  proved require market.demand.size == settlements.size
+    and are_distinct(settlements.map(each => each.name))
   claim result.size == settlements.size
   claim every center, catchment in result {
     catchment.sum(custom => custom.units) == market.trade[center]

@@ -12,7 +12,7 @@ pub type Travel {
   pub readonly range: ProofOnly<Size?>,
 }
   claim every center, trips in @trips { are_cheapest(trips, center, @range, @links) }
-  claim every trips in @trips { is_in_order(trips, @trips.size) }
+  claim every trips in @trips { are_trips_cheapest_first(trips, @trips.size) }
 
 // Each trip follows roads and is within range, and no route that's within range is missed or
 // costs less.
@@ -28,7 +28,7 @@ pub spec fn are_cheapest(trips: [Trip], center: Int, range: Size?, links: [Link]
 }
 
 // The cheapest are first, and each is from a different one of `count` settlements.
-pub spec fn is_in_order(trips: [Trip], count: Int) -> Bool {
+pub spec fn are_trips_cheapest_first(trips: [Trip], count: Int) -> Bool {
   (every trip in trips { trip.origin < count }) and every j in 0..trips.size {
     every i in 0..j {
       trips[i].cost <= trips[j].cost and trips[i].origin != trips[j].origin
@@ -45,7 +45,7 @@ pub fn Travel.new(count: Size, links: [Link], range: Size?, ease_of: fn(Int) -> 
 
   var search = Search.new(count, links), trips = List<List<Trip>>()
   for center in 0..count {
-    invariant every done in trips { is_in_order(done, count) }
+    invariant every done in trips { are_trips_cheapest_first(done, count) }
 
     fares = search.fares_to(center, range)
     trips.push(fares.map(fare => Trip {
@@ -69,7 +69,7 @@ pub spec fn Travel.trip(self, origin: Int, center: Int, range: Size?) -> Trip? {
   trips.first_where(trip => trip.origin == origin and is_in_range(trip.cost, range))
 }
 
-pub spec fn starts_at(trips: [Trip], origin: Int) -> Bool {
+pub spec fn has_trip_from(trips: [Trip], origin: Int) -> Bool {
   any trip in trips { trip.origin == origin }
 }
 
@@ -78,10 +78,10 @@ pub fn Travel.trips_to(self, center: Size, range: Size?) -> [Trip] {
   claim if covers(@range, range) { are_cheapest(result, center, range, @links) }
   claim every trip in result { identical(@trip(trip.origin, center, range), some(trip)) }
   claim every origin: Int {
-    starts_at(result, origin) == (@trip(origin, center, range) is not none)
+    has_trip_from(result, origin) == (@trip(origin, center, range) is not none)
   }
 
-  claim is_in_order(result, @trips.size)
+  claim are_trips_cheapest_first(result, @trips.size)
 
   trips = @trips[center][..]
   trips[..trips.partition_point(trip => is_within(trip.cost, range))]

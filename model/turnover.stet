@@ -44,7 +44,7 @@ pub spec fn opens(opened: [Opening], center: Int) -> Bool {
 
 // Each of these shops was open, and closes once. It had fallen short for the stated number of
 // rounds, and would again beside the shops that were still open when it decided.
-pub spec fn are_due(
+pub spec fn meet_closing_rule(
   closed: [Size],
   was_open: [Bool],
   short_rounds: [Size],
@@ -63,7 +63,7 @@ pub spec fn are_due(
 
 // Each of these shops opens once. Its figure is the trade that it would get beside the survivors
 // and the shops that opened before it, and that meets the threshold.
-pub spec fn are_viable(
+pub spec fn meet_opening_rule(
   opened: [Opening],
   survivors: [Bool],
   service: Service,

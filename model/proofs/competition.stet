@@ -11,7 +11,7 @@ proof fn same_choices(
   count: Int,
 ) {
   require 0 <= count <= is_open.size, is_open.size == conditions.demand.size
-  require conditions.are_in_order(origin, choices)
+  require conditions.have_true_pulls(origin, choices), are_ordered_by_center(choices)
   require every center: Size {
     offers(choices, center)
       == (center < count and is_open[center] and conditions.connects(origin, center))
@@ -32,9 +32,9 @@ proof fn same_choices(
 
 // A center's trade all comes by its trips.
 proof fn trade_by_trips(conditions: Conditions, center: Size, is_open: [Bool], trips: [Trip]) {
-  require travel.is_in_order(trips, conditions.demand.size)
+  require travel.are_trips_cheapest_first(trips, conditions.demand.size)
   require every origin: Int {
-    starts_at(trips, origin) == conditions.connects(origin, center)
+    has_trip_from(trips, origin) == conditions.connects(origin, center)
   }
 
   claim conditions.trade(center, is_open)
@@ -42,7 +42,7 @@ proof fn trade_by_trips(conditions: Conditions, center: Size, is_open: [Bool], t
 
   count = conditions.demand.size
   units = range_list(0, count).map(origin => conditions.units(origin, center, is_open))
-  prove every origin in 0..count { starts_at(trips, origin) or units[origin] == 0 } by {
+  prove every origin in 0..count { has_trip_from(trips, origin) or units[origin] == 0 } by {
     choices_are_in_reach(conditions, origin, is_open, count)
   }
 

@@ -10,7 +10,7 @@ spec fn only_moves_within(members: [Size], before: [Size], after: [Size]) -> Boo
 }
 
 proof fn gain_is_kept(land: Land, group: Set<Int>, members: [Size], before: [Size], after: [Size]) {
-  require before.size == land.settlements.size, are_in_order(members, before.size)
+  require before.size == land.settlements.size, are_ascending_below(members, before.size)
   require only_moves_within(members, before, after)
   require members.all(member => group.has(member)) or members.all(member => not group.has(member))
   claim land.gain(group, after) == land.gain(group, before)

@@ -2,14 +2,16 @@
 
 part of routes
 
-spec fn starts_at(fares: [Fare], origin: Int) -> Bool {
+spec fn has_fare_from(fares: [Fare], origin: Int) -> Bool {
   any fare in fares { fare.origin == origin }
 }
 
 // No cost that was noted has been lost: it has been found or beaten, or it's still in the queue.
-spec fn are_listed(least_costs: [Int?], found: [Fare], queue: [Fare]) -> Bool {
+spec fn are_found_or_queued(least_costs: [Int?], found: [Fare], queue: [Fare]) -> Bool {
   every place, least in least_costs {
-    if least is some(cost) { has_fare(found, place, cost) or has_fare(queue, place, cost) }
+    if least is some(cost) {
+      has_fare_up_to(found, place, cost) or has_fare_up_to(queue, place, cost)
+    }
   }
 }
 
@@ -48,20 +50,20 @@ proof fn one_more_leg(links: [Link], leg: Link, center: Int, cost: Int) {
 
 // If no road improves on the fares, then no route does.
 proof fn covers_route(fares: [Fare], route: Route, center: Int, range: Size?, links: [Link]) {
-  require has_fare(fares, center, 0)
+  require has_fare_up_to(fares, center, 0)
   require every fare in fares {
     every leg: Link {
       if is_road(leg, links)
           and leg.to == fare.origin
           and is_in_range(fare.cost + leg.cost, range) {
-        has_fare(fares, leg.from, fare.cost + leg.cost)
+        has_fare_up_to(fares, leg.from, fare.cost + leg.cost)
       }
     }
   }
 
   require route.leads_to(center, links), is_in_range(route.cost(), range)
   decreases route.legs.size
-  claim has_fare(fares, route.origin, route.cost())
+  claim has_fare_up_to(fares, route.origin, route.cost())
 
   if route.legs.first() is some(leg) {
     rest = Route { origin: leg.to, legs: route.legs[1..] }
