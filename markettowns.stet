@@ -3,6 +3,8 @@
 
 pub module
 
+part model/proofs/markettowns
+
 import ./model/checks { are_distinct }
 import ./model/comparison
 import ./model/growth
@@ -340,27 +342,5 @@ fn Region.next_sizes(self) -> List<Size> {
     moving.next_sizes(@land, @sizes, trade)
   } else {
     growth.next_sizes(@land.settlements, @land.rules, @sizes, trade)
-  }
-}
-
-proof fn served_by_road(
-  market: Market,
-  before: Market,
-  land: Land,
-  sizes: [Size],
-  attraction: [F64],
-) {
-  require has_present_demand(market, land, sizes), covers(land.travel.range, market.service.range)
-  require market.follows(before, land.travel, attraction)
-  claim is_served_by_road(market, land)
-
-  prove every origin in 0..market.demand.size {
-    every center in 0..market.demand.size {
-      (land.travel.trip(origin, center, market.service.range) is not none)
-        == land.is_in_reach(origin, center, market.service.range)
-    }
-  } by {
-    // This is where a trip that was listed becomes a route by road.
-    land.trips_are_routes(origin, center, market.service.range)
   }
 }

@@ -5,7 +5,7 @@ part proofs/competition
 
 import ./inputs { Amount }
 import ./shares { Choice, Spending, units_to }
-import ./sums { sum_in_any_order }
+import ./proofs/sums { sum_in_any_order }
 import ./travel { Travel, Trip, has_trip_from }
 
 // What stays fixed during the round. Both lists have an item for each settlement.

@@ -141,3 +141,19 @@ spec fn adds_service(
     and are_shops(town.shops[before.shops.size..], center, [market], settlements)
     and are_shortages(town.unserved[before.unserved.size..], center, [market])
 }
+
+// The units of a settlement's demand for a service that are in some shop's catchment, or unserved.
+pub spec fn units_accounted(towns: [Town], name: Str, service: Str) -> Int {
+  towns.sum(town => {
+    units_spent(town, name, service)
+      + if town.name == name { units_unserved(town, service) } else { 0 }
+  })
+}
+
+spec fn units_spent(town: Town, name: Str, service: Str) -> Int {
+  town.shops.sum(shop => if shop.service == service { units_from(shop.catchment, name) } else { 0 })
+}
+
+spec fn units_unserved(town: Town, service: Str) -> Int {
+  town.unserved.sum(shortage => if shortage.service == service { shortage.units } else { 0 })
+}

@@ -1,5 +1,7 @@
 // The map: its settlements and roads, and the districts and trips that those make.
 
+part proofs/land
+
 import ./checks { Numbered, are_distinct, are_links, are_numbers, check_map, link_for }
 import ./districts { are_districts, is_cut_off }
 import ./inputs { Amount, Problem, Road, Rules, Service, Settlement }
@@ -67,11 +69,6 @@ pub spec fn Land.has_its_people(self, sizes: [Size]) -> Bool {
   every group: Set<Int> {
     if is_cut_off(group, @travel.links) { @gain(group, sizes) == 0 }
   }
-}
-
-pub proof fn Land.trips_are_routes(self, origin: Int, center: Int, range: Size?) {
-  require covers(@travel.range, range), 0 <= center < @settlements.size
-  claim (@travel.trip(origin, center, range) is not none) == @is_in_reach(origin, center, range)
 }
 
 pub fn Land.new(settlements: [Settlement], roads: [Road], services: [Service], rules: Rules) -> Land

@@ -1,5 +1,7 @@
 // One service across the whole map: where it's open, how it traded, and when it opens and closes.
 
+part proofs/market
+
 import ./competition { Competition, Conditions }
 import ./inputs { Amount, Service }
 import ./shares { Spending, units_to }
@@ -216,15 +218,4 @@ fn trade_from(spending: [Spending]) -> List<Size> {
   }
 
   trade
-}
-
-proof fn every_trade(conditions: Conditions, spending: [Spending], is_open: [Bool]) {
-  require spending.size == conditions.demand.size
-  require every origin, each in spending {
-    identical(conditions.spending(origin, is_open), some(each))
-  }
-
-  claim every center in 0..spending.size {
-    units_spent_at(spending, center) == conditions.trade(center, is_open)
-  }
 }

@@ -8,7 +8,7 @@ import ./growth
 import ./inputs { Percent }
 import ./land { Land }
 import ./market { TotalTrade }
-import ./sums { sum_in_any_order }
+import ./proofs/sums { sum_in_any_order }
 
 // Every settlement's size after one round of moving. `trade` is its trade in the last round.
 pub fn next_sizes(land: Land, sizes: [Size], trade: [TotalTrade]) -> List<Size> {

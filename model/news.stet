@@ -1,5 +1,7 @@
 // Tells a round's openings and closings by name.
 
+part proofs/news
+
 import ./inputs { Service, Settlement }
 import ./land { Land }
 import ./market { Market }
@@ -112,29 +114,4 @@ spec fn change_at(turnover: Turnover, at: Int) -> (Size, Change) {
   if at < turnover.closed.size { return (turnover.closed[at], :closed) }
   opening = turnover.opened[at - turnover.closed.size]
   (opening.center, :opened(opening.expected_trade))
-}
-
-pub proof fn events_are_true(
-  events: [Event],
-  market: Market,
-  before: Market,
-  land: Land,
-  attraction: [F64],
-  round: Size,
-) {
-  require before.demand.size == land.settlements.size,
-    market.follows(before, land.travel, attraction)
-  require are_events_of(events, market.turnover, round, market.service, land.settlements)
-  claim every event in events { is_true_of(event, market, before, land.settlements) }
-  claim tells_changes(events, market, before, land.settlements)
-  claim are_about_different_shops(events)
-
-  turnover = market.turnover
-  prove every at, center in turnover.closed {
-    is_about(events[at], land.settlements[center], market.service)
-  }
-
-  prove every at, opening in turnover.opened {
-    is_about(events[turnover.closed.size + at], land.settlements[opening.center], market.service)
-  }
 }

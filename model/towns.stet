@@ -1,6 +1,6 @@
 // Builds a report's towns from the latest round: their ranks, shops and catchment areas.
 
-part accounts, descriptions
+part descriptions, proofs/towns
 
 import ./checks { are_distinct }
 import ./inputs { Rules, Settlement }
@@ -8,7 +8,7 @@ import ./land { Land }
 import ./market { Market, units_spent_at }
 import ./report { Custom, Demand, Shop, Shortage, Tier, Town }
 import ./shares { Visit, units_to }
-import ./sums { sum_in_any_order }
+import ./proofs/sums { sum_in_any_order }
 
 // Every settlement, in the order of `largest_first`.
 pub fn describe_towns(

@@ -1,22 +1,6 @@
-// Adds a report up as its reader would, by name, to show that it accounts for all of the demand.
+// Shows that a report, added up by name as its reader would, accounts for all of the demand.
 
 part of towns
-
-// The units of a settlement's demand for a service that are in some shop's catchment, or unserved.
-pub spec fn units_accounted(towns: [Town], name: Str, service: Str) -> Int {
-  towns.sum(town => {
-    units_spent(town, name, service)
-      + if town.name == name { units_unserved(town, service) } else { 0 }
-  })
-}
-
-spec fn units_spent(town: Town, name: Str, service: Str) -> Int {
-  town.shops.sum(shop => if shop.service == service { units_from(shop.catchment, name) } else { 0 })
-}
-
-spec fn units_unserved(town: Town, service: Str) -> Int {
-  town.unserved.sum(shortage => if shortage.service == service { shortage.units } else { 0 })
-}
 
 pub proof fn accounts_agree(
   towns: [Town],
