@@ -1,5 +1,7 @@
 // Checks what the user supplies, and turns the settlements' names into numbers.
 
+part terms/checks
+
 import ./growth
 import ./inputs { Problem, Road, Rules, Service, Settlement }
 import ./routes { Link }
@@ -99,28 +101,4 @@ pub fn link_for(road: Road, numbers: Map<Text, Size>) -> Link fails Problem {
   from = numbers.get(road.from) else fail :unknown_settlement(road.from)
   to = numbers.get(road.to) else fail :unknown_settlement(road.to)
   Link { from, to, cost: u32(road.cost) }
-}
-
-// Each settlement's name leads to its own position, so no two have the same name.
-pub spec fn are_numbers(numbers: Map<Text, Size>, settlements: [Settlement]) -> Bool {
-  (every at, settlement in settlements { numbers.get(settlement.name) == some(at) })
-    and every name, number in numbers { is_named(settlements, number, name) }
-}
-
-spec fn is_named(settlements: [Settlement], number: Size, name: Str) -> Bool {
-  number < settlements.size and settlements[number].name == name
-}
-
-pub spec fn are_links(links: [Link], roads: [Road], settlements: [Settlement]) -> Bool {
-  links.size == roads.size and every at, link in links {
-    is_named(settlements, link.from, roads[at].from)
-      and is_named(settlements, link.to, roads[at].to)
-      and link.cost == roads[at].cost
-  }
-}
-
-pub spec fn are_distinct(names: [Text]) -> Bool {
-  every j in 0..names.size {
-    every i in 0..j { names[i] != names[j] }
-  }
 }

@@ -1,5 +1,7 @@
 // What the user supplies.
 
+part terms/inputs
+
 // Amounts stop at 2^32 - 1, which keeps every total and every share exact.
 pub type Amount = Int where 0 <= it <= 0xffff_ffff
 pub type PositiveAmount = Int where 1 <= it <= 0xffff_ffff
@@ -34,12 +36,6 @@ pub fn Settlement.demand_for(self, service: Str) -> Amount {
     == if @demand_by_service.has(service) { @demand_by_service[service] } else { @demand }
 
   @demand_by_service.get(service) else @demand
-}
-
-// The demand that was given. With movers, it's in proportion to size, and a half rounds up.
-pub spec fn Settlement.wants(self, size: Int, service: Str, rules: Rules) -> Int {
-  given = @demand_for(service)
-  if rules.has_movers() { (2 * given * size + @size) / (2 * @size) } else { given }
 }
 
 // Its demand for a service when it has this many people. It's none if that's too large to count.

@@ -1,41 +1,10 @@
-// Says what a route is, and finds the cheapest ones to a center by Dijkstra's algorithm. The
-// package graph has such a search too, but its claims don't say what it finds.
+// Finds the cheapest routes to a center by Dijkstra's algorithm. The package graph has such a
+// search too, but its claims don't say what it finds.
 
-part proofs/routes
+part proofs/routes, terms/routes
 
 // A two-way road between two settlements, which are given by number.
 pub data Link { from: Size, to: Size, cost: u32 }
-
-// A journey from `origin`. Each leg is written in the direction of travel.
-pub spec data Route { origin: Int, legs: List<Link> }
-
-pub spec fn Route.cost(self) -> Int { @legs.sum(leg => leg.cost) }
-
-// Whether each leg is a road that starts where the last one ended, and they end at `center`.
-pub spec fn Route.leads_to(self, center: Int, links: [Link]) -> Bool {
-  decreases @legs.size
-
-  leg = @legs.first() else return @origin == center
-  leg.from == @origin
-    and is_road(leg, links)
-    and Route { origin: leg.to, legs: @legs[1..] }.leads_to(center, links)
-}
-
-spec fn is_road(leg: Link, links: [Link]) -> Bool {
-  any link in links {
-    link == leg or (link.from == leg.to and link.to == leg.from and link.cost == leg.cost)
-  }
-}
-
-pub spec fn has_route(links: [Link], origin: Int, center: Int, cost: Int) -> Bool {
-  any route: Route {
-    route.origin == origin and route.leads_to(center, links) and route.cost() == cost
-  }
-}
-
-pub spec fn is_in_range(cost: Int, range: Size?) -> Bool {
-  if range is some(limit) { cost <= limit } else { true }
-}
 
 pub fn is_within(cost: Int, range: Size?) -> Bool {
   claim result == is_in_range(cost, range)
@@ -45,11 +14,6 @@ pub fn is_within(cost: Int, range: Size?) -> Bool {
 
 // A settlement, and what some route from it to the center costs.
 pub data Fare { origin: Size, cost: Int }
-
-// Whether `origin` has a fare of `cost` or less.
-pub spec fn has_fare_up_to(fares: [Fare], origin: Int, cost: Int) -> Bool {
-  any fare in fares { fare.origin == origin and fare.cost <= cost }
-}
 
 // For each settlement, the roads that arrive there.
 fn arrivals_of(count: Size, links: [Link]) -> List<List<Link>> {
@@ -65,15 +29,6 @@ fn arrivals_of(count: Size, links: [Link]) -> List<List<Link>> {
   arrivals
 }
 
-spec fn are_arrivals(arrivals: [List<Link>], links: [Link]) -> Bool {
-  (every place, legs in arrivals {
-    every leg in legs { leg.to == place and is_road(leg, links) }
-  })
-    and every leg: Link {
-      if is_road(leg, links) { leg.to < arrivals.size and arrivals[leg.to].has(leg) }
-    }
-}
-
 // The searches of one map share these lists, so that each takes time only for what's in range.
 pub type Search {
   pub readonly links: ProofOnly<List<Link>>,
@@ -84,8 +39,6 @@ pub type Search {
   claim are_arrivals(@arrivals, @links)
   claim every cost in @least_costs { cost is none }
   claim every is_found in @is_found { not is_found }
-
-pub spec fn Search.count(self) -> Int { @arrivals.size }
 
 pub fn Search.new(count: Size, links: [Link]) -> Search {
   claim result.links == links and result.count() == count
@@ -186,19 +139,3 @@ fn offer(edit queue: Heap<Fare>, edit least_costs: [Int?], fare: Fare) {
 }
 
 fn is_cheaper(a: Fare, b: Fare) -> Bool { a.cost < b.cost }
-
-// Each is within range, and is what some route costs.
-spec fn are_route_costs_in_range(fares: [Fare], center: Int, range: Size?, links: [Link]) -> Bool {
-  every fare in fares {
-    is_in_range(fare.cost, range) and has_route(links, fare.origin, center, fare.cost)
-  }
-}
-
-// The cheapest are first, and no two have the same origin.
-spec fn are_fares_cheapest_first(fares: [Fare]) -> Bool {
-  every j in 0..fares.size {
-    every i in 0..j {
-      fares[i].cost <= fares[j].cost and fares[i].origin != fares[j].origin
-    }
-  }
-}

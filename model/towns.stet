@@ -1,6 +1,6 @@
 // Builds a report's towns from the latest round: their ranks, shops and catchment areas.
 
-part descriptions, proofs/towns
+part proofs/towns, terms/towns
 
 import ./checks { are_distinct }
 import ./inputs { Rules, Settlement }

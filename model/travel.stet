@@ -1,5 +1,7 @@
 // Finds who can reach each center, and how much the journey puts them off.
 
+part terms/travel
+
 import ./routes { Link, Route, Search, has_route, is_in_range, is_within }
 
 // The cheapest journey from `origin` to some center. `ease` multiplies that center's pull.
@@ -13,28 +15,6 @@ pub type Travel {
 }
   claim every center, trips in @trips { are_cheapest(trips, center, @range, @links) }
   claim every trips in @trips { are_trips_cheapest_first(trips, @trips.size) }
-
-// Each trip follows roads and is within range, and no route that's within range is missed or
-// costs less.
-pub spec fn are_cheapest(trips: [Trip], center: Int, range: Size?, links: [Link]) -> Bool {
-  (every trip in trips {
-    is_in_range(trip.cost, range) and has_route(links, trip.origin, center, trip.cost)
-  })
-    and every route: Route {
-      if route.leads_to(center, links) and is_in_range(route.cost(), range) {
-        any trip in trips { trip.origin == route.origin and trip.cost <= route.cost() }
-      }
-    }
-}
-
-// The cheapest are first, and each is from a different one of `count` settlements.
-pub spec fn are_trips_cheapest_first(trips: [Trip], count: Int) -> Bool {
-  (every trip in trips { trip.origin < count }) and every j in 0..trips.size {
-    every i in 0..j {
-      trips[i].cost <= trips[j].cost and trips[i].origin != trips[j].origin
-    }
-  }
-}
 
 // Keeps the trips that cost no more than `range`, or all of them if it's none.
 pub fn Travel.new(count: Size, links: [Link], range: Size?, ease_of: fn(Int) -> F64) -> Travel {
@@ -56,21 +36,6 @@ pub fn Travel.new(count: Size, links: [Link], range: Size?, ease_of: fn(Int) -> 
   }
 
   Travel { trips, links: proof_only(links), range: proof_only(range) }
-}
-
-// Whether trips that were found as far as `found` include all those within `range`.
-pub spec fn covers(found: Size?, range: Size?) -> Bool {
-  if range is some(limit) { is_in_range(limit, found) } else { found is none }
-}
-
-// The trip from `origin` to `center`, if there's one within `range`.
-pub spec fn Travel.trip(self, origin: Int, center: Int, range: Size?) -> Trip? {
-  trips = try @trips.get(center)
-  trips.first_where(trip => trip.origin == origin and is_in_range(trip.cost, range))
-}
-
-pub spec fn has_trip_from(trips: [Trip], origin: Int) -> Bool {
-  any trip in trips { trip.origin == origin }
 }
 
 // The trips to a center that cost no more than `range`, including the one from the center itself.

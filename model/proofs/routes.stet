@@ -1,30 +1,6 @@
-// The terms of the search's invariants, and its lemmas.
+// Shows that the search's fares are those of real routes, and that it misses none.
 
 part of routes
-
-spec fn has_fare_from(fares: [Fare], origin: Int) -> Bool {
-  any fare in fares { fare.origin == origin }
-}
-
-// No cost that was noted has been lost: it has been found or beaten, or it's still in the queue.
-spec fn are_found_or_queued(least_costs: [Int?], found: [Fare], queue: [Fare]) -> Bool {
-  every place, least in least_costs {
-    if least is some(cost) {
-      has_fare_up_to(found, place, cost) or has_fare_up_to(queue, place, cost)
-    }
-  }
-}
-
-spec fn is_at_most(least_costs: [Int?], place: Size, cost: Int) -> Bool {
-  place < least_costs.size and least_costs[place] is some(least) and least <= cost
-}
-
-// Each way to add one of these legs to a fare of `cost` has been tried, if it's within range.
-spec fn are_offered(legs: [Link], cost: Int, range: Size?, least_costs: [Int?]) -> Bool {
-  every leg in legs {
-    if is_in_range(cost + leg.cost, range) { is_at_most(least_costs, leg.from, cost + leg.cost) }
-  }
-}
 
 proof fn stays_home(links: [Link], center: Size) {
   claim has_route(links, center, center, 0)

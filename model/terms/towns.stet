@@ -1,4 +1,4 @@
-// Says what it means for a report to be true, for the claims in towns.stet.
+// Says what it means for a report to be true.
 
 part of towns
 
