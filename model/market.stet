@@ -1,14 +1,16 @@
 // One service across the whole map: where it's open, how it traded, and when it opens and closes.
 
-part proofs/market
+part proofs/market, terms/market
 
 import ./competition { Competition, Conditions }
 import ./inputs { Amount, Service }
 import ./shares { Spending, units_to }
 import ./travel { Travel }
-import ./turnover {
-  Opening, Turnover, after_closings, after_openings, meet_closing_rule, meet_opening_rule,
-}
+
+pub data Opening { center: Size, expected_trade: Size }
+
+// What changed in one round.
+pub data Turnover { closed: List<Size>, opened: List<Opening> }
 
 // Every list has an item for each settlement, and describes the latest round.
 pub type Market {
@@ -34,37 +36,6 @@ pub type Market {
   claim every spending in @spending {
     every visit in spending.visits { @is_open.get(visit.center) == true }
   }
-
-pub spec fn units_spent_at(spending: [Spending], center: Int) -> Int {
-  spending.sum(each => units_to(each.visits, center))
-}
-
-// Whether one round with this market's demand leads from `before` to it, by the rules.
-pub spec fn Market.follows(self, before: Market, travel: Travel, attraction: [F64]) -> Bool {
-  if not identical(@service, before.service) or @demand.size != before.demand.size { return false }
-  if travel.trips.size != @demand.size or attraction.size != @demand.size { return false }
-
-  conditions = Conditions { travel, range: @service.range, demand: @demand, attraction }
-  survivors = after_closings(before.is_open, @turnover.closed)
-  @turnover.lists_changes(before.is_open, @is_open)
-    and meet_closing_rule(
-      @turnover.closed, before.is_open, before.short_rounds, @service, conditions,
-    )
-    and meet_opening_rule(@turnover.opened, survivors, @service, conditions)
-    and @counts_short_rounds(before)
-    and (every origin, spending in @spending {
-      conditions.is_well_spent(origin, spending, @is_open)
-    })
-    and every center, trade in @trade { trade == conditions.trade(center, @is_open) }
-}
-
-// A short round adds one to a shop's count, and any other round starts it again.
-spec fn Market.counts_short_rounds(self, before: Market) -> Bool {
-  @short_rounds.size == before.short_rounds.size and every center, rounds in @short_rounds {
-    is_short = @is_open[center] and @trade[center] < @service.threshold
-    rounds == if is_short { before.short_rounds[center] + 1 } else { 0 }
-  }
-}
 
 // A market with no shops yet.
 pub fn Market.new(take service: Service, take demand: List<Amount>) -> Market {

@@ -1,6 +1,6 @@
 // How people move to where the trade is, within each district.
 
-part proofs/moving
+part proofs/moving, terms/moving
 
 import decimal
 import ./districts { are_ascending_below, is_cut_off }
@@ -214,25 +214,6 @@ fn fill_those_over(edit standings: [Standing], rooms: [Size?], pool: Pool) -> Po
   }
 
   rest
-}
-
-spec fn is_pool_of(pool: Pool, standings: [Standing], all_movers: Int) -> Bool {
-  pool.movers == all_movers - standings.sum(each => each.taken())
-    and pool.trade == standings.sum(each => each.weight())
-}
-
-// Each settlement either still shares by its own trade, or had trade and has taken its own room.
-spec fn are_full_or_sharing(standings: [Standing], rooms: [Size?], trade: [TotalTrade]) -> Bool {
-  standings.size == rooms.size == trade.size and every at, standing in standings {
-    match standing {
-      :sharing(units) => units == trade[at]
-      :full(room) => trade[at] > 0 and rooms[at] == room
-    }
-  }
-}
-
-spec fn all_fit(movers: [Size], rooms: [Size?]) -> Bool {
-  rooms.size == movers.size and every at, room in rooms { movers[at] <= (room else movers[at]) }
 }
 
 // Shares by largest remainder, and gives a tie to the earlier. Unlike the shares of visits, these

@@ -1,5 +1,7 @@
 // Divides one settlement's demand among the centers that it can choose from, in whole units.
 
+part terms/shares
+
 import math
 import sorted
 import ./inputs { Amount }
@@ -12,13 +14,6 @@ pub data Visit { center: Size, units: Size }
 
 // What became of one settlement's demand for one service. Centers that got nothing are left out.
 pub data Spending { visits: List<Visit>, unserved: Size }
-
-pub spec fn Spending.served(self) -> Int { @visits.sum(visit => visit.units) }
-pub spec fn Spending.total(self) -> Int { @served() + @unserved }
-
-pub spec fn units_to(visits: [Visit], center: Int) -> Int {
-  visits.sum(visit => if visit.center == center { visit.units } else { 0 })
-}
 
 // Rounding in the floats moves two shares apart by less than this part of the largest share. So
 // remainders that are any closer count as equal, or that rounding would decide ties.
@@ -43,9 +38,6 @@ pub fn divide(demand: Amount, choices: [Choice]) -> Spending {
 
   Spending { visits, unserved: 0 }
 }
-
-// Claims call `divide` through this, which a proof takes to be none if that would panic.
-pub fn division(demand: Amount, choices: [Choice]) -> Spending? { divide(demand, choices) }
 
 fn split(demand: Amount, pulls: [F64]) -> List<Int> {
   claim result.size == pulls.size and result.sum() == demand

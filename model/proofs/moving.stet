@@ -2,13 +2,6 @@
 
 part of moving
 
-// Whether these settlements have as many people between them as before, and no other has changed.
-spec fn only_moves_within(members: [Size], before: [Size], after: [Size]) -> Bool {
-  after.size == before.size
-    and (every place, size in after { members.has(place) or size == before[place] })
-    and members.sum(member => (after.get(member) else 0) - (before.get(member) else 0)) == 0
-}
-
 proof fn gain_is_kept(land: Land, group: Set<Int>, members: [Size], before: [Size], after: [Size]) {
   require before.size == land.settlements.size, are_ascending_below(members, before.size)
   require only_moves_within(members, before, after)

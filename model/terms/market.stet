@@ -1,12 +1,37 @@
-// One service's openings and closings in a round, and the rules that they have to meet.
+// Says what rules a market's round has to meet, in its closings, openings and trade.
 
-import ./competition { Conditions }
-import ./inputs { Service }
+part of market
 
-pub data Opening { center: Size, expected_trade: Size }
+pub spec fn units_spent_at(spending: [Spending], center: Int) -> Int {
+  spending.sum(each => units_to(each.visits, center))
+}
 
-// What changed in one round.
-pub data Turnover { closed: List<Size>, opened: List<Opening> }
+// Whether one round with this market's demand leads from `before` to it, by the rules.
+pub spec fn Market.follows(self, before: Market, travel: Travel, attraction: [F64]) -> Bool {
+  if not identical(@service, before.service) or @demand.size != before.demand.size { return false }
+  if travel.trips.size != @demand.size or attraction.size != @demand.size { return false }
+
+  conditions = Conditions { travel, range: @service.range, demand: @demand, attraction }
+  survivors = after_closings(before.is_open, @turnover.closed)
+  @turnover.lists_changes(before.is_open, @is_open)
+    and meet_closing_rule(
+      @turnover.closed, before.is_open, before.short_rounds, @service, conditions,
+    )
+    and meet_opening_rule(@turnover.opened, survivors, @service, conditions)
+    and @counts_short_rounds(before)
+    and (every origin, spending in @spending {
+      conditions.is_well_spent(origin, spending, @is_open)
+    })
+    and every center, trade in @trade { trade == conditions.trade(center, @is_open) }
+}
+
+// A short round adds one to a shop's count, and any other round starts it again.
+spec fn Market.counts_short_rounds(self, before: Market) -> Bool {
+  @short_rounds.size == before.short_rounds.size and every center, rounds in @short_rounds {
+    is_short = @is_open[center] and @trade[center] < @service.threshold
+    rounds == if is_short { before.short_rounds[center] + 1 } else { 0 }
+  }
+}
 
 // Whether it lists just the shops that opened and those that closed.
 pub spec fn Turnover.lists_changes(self, was_open: [Bool], is_open: [Bool]) -> Bool {
