@@ -170,6 +170,8 @@ pub fn Region.play_round(edit self) -> ignorable List<Event> {
     turnover = market.play_round(demand, @land.travel, attraction, largest_first)
     latest = events_in(turnover, @round, market.service, @land.settlements)
     proof news.events_are_true(latest, market, (old @markets)[at], @land, attraction, @round)
+
+    // The earlier events are of other services, so no shop is told of twice.
     prove every event in events { event.service != market.service.name }
     events.append(latest)
   }
