@@ -2,7 +2,7 @@
 
 import markettowns { PositiveAmount, Region, Road, Rules, Service, Settlement }
 
-// The README's first example, which has no movers.
+// The README's example, which has no movers.
 pub fn first_map(ash_at_most: PositiveAmount? = none) -> Region {
   settlements = [
     Settlement { name: "Ash", size: 800, demand: 500, largest_size: ash_at_most },
@@ -45,8 +45,7 @@ pub fn pair(services: [Service], rules: Rules = half_move) -> Region {
   Region.new([place("Ash", 800), place("Elm", 200)], [ash_to_elm], services, rules)
 }
 
-// The README's example with movers. Oak has no road, and the baker's range is too short for any
-// that it might get.
+// Oak has no road, and the baker's range is too short for any that it might get.
 pub fn pair_and_oak() -> Region {
   settlements = [place("Ash", 800), place("Elm", 200), place("Oak", 300)]
   Region.new(settlements, [ash_to_elm], [Service { ..baker, range: 5 }], half_move)

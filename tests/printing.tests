@@ -8,7 +8,7 @@ import ./helpers { settle }
 import ./maps { ash_to_elm, baker, bridge, first_map, pair, pair_and_oak, two_banks, valley }
 import ./towns { bakery, report_of, village }
 
-test "the README's example without movers" {
+test "the README's example" {
   var region = first_map()
   region.run(max_rounds: 100)
   effect = region.try_road(Road { from: "Elm", to: "Oak", cost: 2 }, max_rounds: 100)
@@ -29,7 +29,7 @@ test "the README's example without movers" {
     """
 }
 
-test "the README's example with movers" {
+test "a report and a comparison with movers" {
   var region = pair_and_oak()
   region.run(max_rounds: 100)
   effect = region.try_road(Road { from: "Elm", to: "Oak", cost: 40 }, max_rounds: 100)
